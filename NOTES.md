@@ -1,0 +1,18 @@
+# Notes
+
+## Open questions
+- **Who may watch?** The spec has no sign-in for drivers, so anyone who can reach their port may
+  subscribe, and can zoom in on a single rider. Keep that port behind something that knows drivers.
+- **Should requests survive a restart?** The spec doesn't say. They're kept in memory, and the
+  dispatch system, which owns them, publishes them again.
+- **What is a coordinate?** The spec gives no units. The map is a square of whole-numbered points,
+  and clients choose the projection.
+
+## Rules that always hold
+1. Every point of my view is in one of my cells, and no two of my cells overlap.
+2. I never have more cells than I asked for.
+3. A cell's count is the number of open requests inside it. A rider on a boundary is counted once.
+4. My cells go to the busiest areas, and follow the riders as they come and go.
+5. The changes that I'm sent bring my map up to date, and never repeat what I already have.
+6. Once my new view is confirmed, I hear nothing more about the old one.
+7. Only the dispatch system opens and closes requests, and no slow driver holds it or me up.
