@@ -1,0 +1,56 @@
+// A connection from the dispatch system, which publishes opened and closed requests.
+import shared_state
+import tasks
+import server/config
+import server/listener
+import ./demand { RequestId, Shared }
+import ./grid { Coordinate, Point }
+import ./wire
+
+pub const options: listener.Options = listener.Options {
+  read_timeout: 60s,
+  shutdown_timeout: 4s,
+  limits: tasks.Limits { cpu: :per_slice(10s), memory: 1 << 20 },
+}
+
+// A point is none if it's off the map.
+type Event = open(RequestId, Point?) | close(RequestId)
+
+fn point_on_map(x: Int, y: Int) -> Point? {
+  Point { x: try Coordinate.of(x), y: try Coordinate.of(y) }
+}
+
+fn parse_event(line: [u8]) -> Event? {
+  match wire.words(line) {
+    ["open", id, x, y] => :open(try RequestId.of(id), point_on_map(try x.to_int(), try y.to_int()))
+    ["close", id] => :close(try RequestId.of(id))
+    else => none
+  }
+}
+
+// Returns the reply.
+fn publish(event: Event) -> Str {
+  match event {
+    :open(_, none) => return "error off-the-map\n"
+    :open(id, some(point)) => {
+      if not config.has_memory_for_growth() { return "error full\n" }
+      shared_state.change(Shared, (demand, _) => demand.open(id, point)) catch demand.Full(_) {
+        return "error full\n"
+      }
+    }
+    :close(id) => shared_state.change(Shared, (demand, _) => demand.close(id))
+  }
+
+  "ok\n"
+}
+
+pub fn handle_connection(edit connection: listener.Connection) {
+  loop {
+    connection.mark_idle()
+    line = connection.read_line(wire.max_line_size)
+
+    // A bad line closes the connection, since the client may be speaking some other protocol.
+    event = parse_event(line) else return connection.send("error bad-command\n")
+    connection.send(publish(event))
+  }
+}

@@ -1,0 +1,20 @@
+// What the dispatch system's protocol and the drivers' have in common: lines of words.
+import net
+import server/listener
+
+pub const max_line_size = 256
+
+// Returns no words for a line that isn't UTF-8.
+pub fn words(line: [u8]) -> List<Str> { (line.utf8() else return []).words().list() }
+
+// Tells a client why the listener is ending its connection.
+pub fn send_goodbye(socket: net.Conn, reason: listener.EndReason) {
+  last_line = match reason {
+    :full => "error too-many-connections\n"
+    :too_long => "error bad-command\n"
+    :draining => "error shutting-down\n"
+    :idle | :stopped(_) | :closed | :aborted => return
+  }
+
+  _ = Net.write(socket, last_line)
+}
