@@ -1,6 +1,7 @@
 // A connection from the dispatch system, which publishes opened and closed requests.
 import shared_state
 import tasks
+import server/auth_throttle
 import server/config
 import server/listener
 import ./demand { RequestId, Shared }
@@ -44,7 +45,27 @@ fn publish(event: Event) -> Str {
   "ok\n"
 }
 
-pub fn handle_connection(edit connection: listener.Connection) {
+// Reads the first line. Returns the reply that refuses it, or none if it has a valid token.
+fn check_sign_in(edit connection: listener.Connection, tokens: config.Tokens) -> Str? {
+  connection.mark_idle()
+  line = connection.read_line(wire.max_line_size)
+  ["auth", token] = wire.words(line) else return "error bad-command\n"
+  match auth_throttle.verify_token_text(connection.socket, token, tokens) {
+    :valid(_) => none
+    :invalid => "error bad-token\n"
+    :try_later => "error try-later\n"
+  }
+}
+
+// `run_id` differs each time that the broker starts, so that the dispatch system can tell when it
+// has to publish everything again.
+pub fn handle_connection(edit connection: listener.Connection, tokens: config.Tokens, run_id: Str) {
+  // Nothing changes until the client has shown a valid token.
+  claim before publish(_) { auth_throttle.verify_token_text returned :valid(_) }
+
+  if check_sign_in(edit connection, tokens) is some(refusal) { return connection.send(refusal) }
+  connection.send("ready {run_id}\n")
+  connection.idle_timeout = forever  // A night can be quiet. TCP keepalive drops a dead peer.
   loop {
     connection.mark_idle()
     line = connection.read_line(wire.max_line_size)

@@ -1,15 +1,28 @@
 // These tests run the real main on a simulated network and clock.
-import server/scenarios { checkpoint, send_sigterm, write_bytes }
+import server/scenarios { checkpoint, connect_to, kill, send_sigterm, start, wait, write_bytes }
 
 with scenarios
 
+const token = "0123456789abcdef"
+
+// Starts the broker, and signs in on the connection named "dispatch".
 fn with_broker(scenario: fn()) {
-  scenarios.run(main, settings: ["--dispatch", "127.0.0.1:8090"], scenario)
+  settings: List<Str> = ["--dispatch", "127.0.0.1:8090", "DISPATCH_TOKENS=hq:0123456789abcdef"]
+  scenarios.run(main, settings: settings, () => {
+    _ = sign_in("dispatch")
+    scenario()
+  })
 }
 
 // Sends text on the named connection, which stays open, and returns what arrives within a second.
 fn send(connection: Str, text: Str) -> Text {
   write_bytes(connection, text, 1s).bytes().utf8_lossy()
+}
+
+// Returns the broker's run id.
+fn sign_in(connection: Str) -> Text {
+  connect_to(connection, 8090)
+  send(connection, "auth {token}\n").strip_prefix("ready ") else panic("the token was refused")
 }
 
 fn publish(events: Str) -> Text { send("dispatch", events) }
@@ -45,7 +58,31 @@ test "a line that isn't an event closes the connection" {
   })
 }
 
+test "nobody publishes without the token" {
+  with_broker(() => {
+    expect_hangup("no-token", "open a 1 1\n", "error bad-command\n")
+    expect_hangup("wrong-token", "auth {token}0\nopen a 1 1\n", "error bad-token\n")
+  })
+}
+
+test "the dispatch system may stay quiet" {
+  with_broker(() => {
+    wait(1h, jumps: 10)
+    expect publish("open a 1 1\n") == "ok\n"
+  })
+}
+
 // ## Starting and stopping
+
+test "the run id changes only when the broker restarts" {
+  with_broker(() => {
+    first = sign_in("dispatch")
+    expect sign_in("dispatch") == first
+    kill()
+    start([])
+    expect sign_in("dispatch") != first
+  })
+}
 
 test "a shutdown tells idle clients, and doesn't wait for them" {
   with_broker(() => {
