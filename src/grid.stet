@@ -32,3 +32,49 @@ pub fn Point.cell_at(self, level: Level) -> Cell {
   shift = max_level - level
   Cell { level, column: @x >> shift, row: @y >> shift }
 }
+
+pub fn Cell.side(self) -> Int { 1 << (max_level - @level) }
+
+// In reading order.
+pub fn Cell.quarters(self) -> [Cell; 4] {
+  require @level < max_level
+
+  // The quarters share out the cell's points.
+  claim every point: Point {
+    result.count(quarter => is_inside(point, quarter)) == Int(is_inside(point, self))
+  }
+
+  (level, column, row) = (@level + 1, 2 * @column, 2 * @row)
+  [
+    Cell { level, column, row },
+    Cell { level, column: column + 1, row },
+    Cell { level, column, row: row + 1 },
+    Cell { level, column: column + 1, row: row + 1 },
+  ]
+}
+
+// A rectangle on the map. Like a cell, it includes its left and top edges, and not the other two.
+pub data View { left: Int, top: Int, right: Int, bottom: Int }
+  where 0 <= left < right <= map_size and 0 <= top < bottom <= map_size
+
+pub spec fn is_in_view(point: Point, view: View) -> Bool {
+  view.left <= point.x < view.right and view.top <= point.y < view.bottom
+}
+
+// Returns none if the rectangle is empty, or isn't all on the map.
+pub fn View.on_map(left: Int, top: Int, right: Int, bottom: Int) -> View? {
+  if not (0 <= left < right <= map_size and 0 <= top < bottom <= map_size) { return none }
+  View { left, top, right, bottom }
+}
+
+pub fn View.longer_side(self) -> Int { max(@right - @left, @bottom - @top) }
+
+pub fn View.overlaps(self, cell: Cell) -> Bool {
+  claim every point: Point {
+    if is_in_view(point, self) and is_inside(point, cell) { result }
+  }
+
+  side = cell.side()
+  (left, top) = (cell.column * side, cell.row * side)
+  left < @right and @left < left + side and top < @bottom and @top < top + side
+}

@@ -1,0 +1,66 @@
+// A set of cells that covers a view. It starts as the whole map and can only be split, so its rules
+// hold whichever cells are chosen for splitting.
+import ./grid { Cell, Point, View, is_in_view, is_inside, max_level }
+
+pub const max_limit = 4096
+
+// The most cells that a driver wants.
+pub type Limit = Int where 1 <= it <= max_limit
+
+pub type Cover {
+  pub readonly view: View,
+  pub readonly limit: Limit,
+  pub readonly cells: List<Cell>,
+}
+  claim @cells.size <= @limit
+  claim every cell in @cells { @view.overlaps(cell) }
+
+  // No point is in two cells, and every point of the view is in one.
+  claim every point: Point {
+    Int(is_in_view(point, @view)) <= cells_over(point, @cells) <= 1
+  }
+
+pub spec fn cells_over(point: Point, cells: [Cell]) -> Int {
+  cells.count(cell => is_inside(point, cell))
+}
+
+pub fn Cover.new(view: View, limit: Limit) -> Cover {
+  Cover { view, limit, cells: [grid.whole_map] }
+}
+
+fn quarters_in_view(cell: Cell, view: View) -> List<Cell> {
+  require cell.level < max_level
+  claim every quarter in result { view.overlaps(quarter) }
+  claim every point: Point {
+    inside = Int(is_inside(point, cell))
+    if is_in_view(point, view) {
+      cells_over(point, result) == inside
+    } else {
+      cells_over(point, result) <= inside
+    }
+  }
+
+  cell.quarters().filter(quarter => view.overlaps(quarter))
+}
+
+// Replaces a cell with those of its quarters that are in view. The first of them takes its place,
+// and the others go at the end. Returns false if the cell is a single point, or if there would be
+// too many cells.
+pub fn Cover.try_split(edit self, at: Size) -> Bool {
+  require at < @cells.size
+  claim @view == old @view and @limit == old @limit
+
+  cell = @cells[at]
+  if cell.level == max_level { return false }
+  quarters = quarters_in_view(cell, @view)
+  if @cells.size - 1 + quarters.size > @limit { return false }
+
+  @cells[at] = quarters[0]
+  @cells.extend(quarters[1..])
+  prove every point: Point {
+    cells_over(point, @cells)
+      == cells_over(point, old @cells) - Int(is_inside(point, cell)) + cells_over(point, quarters)
+  }
+
+  true
+}
