@@ -52,7 +52,9 @@ fn Demand.visit_tables(edit self, edit visitor: Visitor) {
   @tree.counts.visit(edit visitor)
 }
 
-pub fn new() -> SharedState<Demand> { shared_state.new(Demand {}, Demand.visit_tables) }
+pub fn Demand.new() -> Demand { Demand {} }
+
+pub fn new() -> SharedState<Demand> { shared_state.new(Demand(), Demand.visit_tables) }
 
 pub fn Demand.count(self, cell: Cell) -> Int {
   claim result == requests_inside(@open_requests, cell)

@@ -1,0 +1,75 @@
+// Chooses a driver's cells. The choice depends only on the view, the limit and the counts, and not
+// on what the driver was shown before.
+import ./cover { Cover, Limit }
+import ./demand { Demand, requests_inside }
+import ./grid { Cell, Point, View, is_in_view, is_inside }
+
+// A driver's cells, each with its count.
+pub type Picture = Map<Cell, Int>
+
+// A cell that's worth splitting. `at` is its position in the cover.
+type Candidate { at: Size, cell: Cell, count: Int, is_oversized: Bool }
+
+// The lowest rank is split first. Of equally busy cells that's the largest, so that detail spreads
+// evenly, and then the first in reading order, so that a pan doesn't reshuffle them.
+fn Candidate.rank(self) -> (Bool, Int, Int, Int, Int) {
+  (not @is_oversized, -@count, @cell.level, @cell.row, @cell.column)
+}
+
+fn goes_first(a: Candidate, b: Candidate) -> Bool { a.rank() < b.rank() }
+
+// A cell is oversized if the whole view would fit in a quarter of it. Its count is mostly about
+// other places, so it's split before any other, even if it's empty. That takes at most four cells.
+fn is_oversized(cell: Cell, view: View) -> Bool { cell.side() >= 2 * view.longer_side() }
+
+fn consider(edit candidates: Heap<Candidate>, demand: Demand, cover: Cover, at: Size) {
+  cell = cover.cells[at]
+  candidate = Candidate {
+    at,
+    cell,
+    count: demand.count(cell),
+    is_oversized: is_oversized(cell, cover.view),
+  }
+
+  if candidate.is_oversized or candidate.count > 0 { candidates.push(candidate, goes_first) }
+}
+
+// Splits the busiest cell again and again. One that doesn't fit the limit is passed over, since a
+// cell at the view's edge may have fewer quarters to pay for.
+fn choose_cells(demand: Demand, view: View, limit: Limit) -> Cover {
+  claim result.view == view and result.limit == limit
+
+  var cover = Cover(view, limit), candidates = Heap<Candidate>()
+  consider(edit candidates, demand, cover, 0)
+  while candidates.pop(goes_first) is some(busiest) {
+    first_added = cover.cells.size
+    if not cover.try_split(busiest.at) { continue }
+    consider(edit candidates, demand, cover, busiest.at)
+    for at in first_added..cover.cells.size { consider(edit candidates, demand, cover, at) }
+  }
+
+  cover
+}
+
+pub fn picture_of(demand: Demand, view: View, limit: Limit) -> Picture {
+  claim result.size <= limit
+
+  // The cells cover the view, and don't overlap.
+  claim every point: Point {
+    if is_in_view(point, view) {
+      any cell, _ in result { is_inside(point, cell) }
+    }
+  }
+
+  claim every point: Point {
+    every a, _ in result {
+      every b, _ in result {
+        if is_inside(point, a) and is_inside(point, b) { a == b }
+      }
+    }
+  }
+
+  claim every cell, count in result { count == requests_inside(demand.open_requests, cell) }
+
+  Map.of(choose_cells(demand, view, limit).cells, cell => (cell, demand.count(cell)))
+}

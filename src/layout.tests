@@ -1,0 +1,113 @@
+import ./grid { map_size, max_level }
+
+// Sixteen points across, in the map's corner. That's one cell at level 20.
+const corner: View = View { left: 0, top: 0, right: 16, bottom: 16 }
+
+fn demand_at(points: [Point]) -> Demand {
+  var demand = Demand()
+  for i, point in points { demand.open("r{i}", point) }
+  demand
+}
+
+fn at(x: grid.Coordinate, y: grid.Coordinate) -> Point { Point { x, y } }
+
+// Writes each cell as "left,top+side=count", in reading order.
+fn show(picture: Picture) -> Text {
+  cells = picture.keys().sorted_by(cell => (cell.row * cell.side(), cell.column * cell.side()))
+  cells
+    .map(
+      cell => "{cell.column * cell.side()},{cell.row * cell.side()}+{cell.side()}={picture[cell]}"
+    )
+    .join(" ")
+}
+
+test "an empty view gets no more cells than it takes to fit it" {
+  expect show(picture_of(demand_at([]), corner, 100)) == "0,0+16=0"
+}
+
+test "the busiest quarter is split first" {
+  demand = demand_at([at(1, 1), at(9, 9), at(15, 15)])
+  expect show(picture_of(demand, corner, 7))
+    == "0,0+8=1 8,0+8=0 0,8+8=0 8,8+4=1 12,8+4=0 8,12+4=0 12,12+4=1"
+}
+
+test "of equally busy cells the larger is split first, and then the first in reading order" {
+  demand = demand_at([at(0, 0), at(15, 15)])
+  expect show(picture_of(demand, corner, 7))
+    == "0,0+4=1 4,0+4=0 8,0+8=0 0,4+4=0 4,4+4=0 0,8+8=0 8,8+8=1"
+  expect picture_of(demand, corner, 10).get(at(15, 15).cell_at(22)) == 1
+}
+
+test "a small view across the middle of the map gets cells near its own size" {
+  half = map_size / 2
+  view = View { left: half - 2, top: half - 2, right: half + 2, bottom: half + 2 }
+  demand = demand_at([at(0, 0), at(half - 1, half - 1), at(half - 1, half - 1)])
+  picture = picture_of(demand, view, each(4, 5, 7))
+  expect picture.all((cell, _) => cell.side() <= 4)
+  expect picture.values().sum() == 2
+
+  // With fewer than four cells, only the whole map covers it.
+  expect show(picture_of(demand, view, each(1, 2, 3))) == "0,0+{map_size}=3"
+}
+
+// ## A slow model, which shares nothing with the code
+
+type Square { left: Int, top: Int, side: Int }
+
+fn Square.riders(self, points: [Point]) -> Int {
+  points.count(point => @left <= point.x < @left + @side and @top <= point.y < @top + @side)
+}
+
+fn Square.parts(self, view: View) -> List<Square> {
+  side = @side / 2
+  [(0, 0), (side, 0), (0, side), (side, side)]
+    .map(((x, y)) => Square { left: @left + x, top: @top + y, side })
+    .filter(part => max(part.left, view.left) < min(part.left + side, view.right))
+    .filter(part => max(part.top, view.top) < min(part.top + side, view.bottom))
+}
+
+fn model(points: [Point], view: View, limit: Int) -> Text {
+  extent = max(view.right - view.left, view.bottom - view.top)
+  var squares: List<Square> = [Square { left: 0, top: 0, side: map_size }]
+  loop {
+    wanted = squares
+      .filter(s => s.side > 1 and squares.size - 1 + s.parts(view).size <= limit)
+      .filter(s => s.side / 2 >= extent or s.riders(points) > 0)
+    next = wanted.min_by(s => (s.side / 2 < extent, -s.riders(points), -s.side, s.top, s.left))
+      else break
+    squares = squares.filter(s => s != next) + next.parts(view)
+  }
+
+  squares.sort_by(s => (s.top, s.left))
+  squares.map(s => "{s.left},{s.top}+{s.side}={s.riders(points)}").join(" ")
+}
+
+// Points are drawn from a small area, so that they often share a cell or lie on its boundary.
+type Near = Int where 0 <= it < 32
+type SmallLimit = Int where 1 <= it <= 40
+
+test "the cells are those that the model chooses" (
+  riders: List<(Near, Near)>,
+  xs: (Near, Near),
+  ys: (Near, Near),
+  limit: SmallLimit,
+) {
+  origin = each(0, map_size / 2 - 16, map_size - 32)
+  points = riders.map(((x, y)) => at(origin + x, origin + y))
+  view = View {
+    left: origin + min(xs.0, xs.1),
+    top: origin + min(ys.0, ys.1),
+    right: origin + max(xs.0, xs.1) + 1,
+    bottom: origin + max(ys.0, ys.1) + 1,
+  }
+
+  expect show(picture_of(demand_at(points), view, limit)) == model(points, view, limit)
+}
+
+test "the cells are those that the model chooses, anywhere on the map" (
+  points: List<Point>,
+  view: View,
+  limit: SmallLimit,
+) {
+  expect show(picture_of(demand_at(points), view, limit)) == model(points, view, limit)
+}
