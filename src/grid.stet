@@ -35,6 +35,11 @@ pub fn Point.cell_at(self, level: Level) -> Cell {
 
 pub fn Cell.side(self) -> Int { 1 << (max_level - @level) }
 
+pub fn Cell.parent(self) -> Cell? {
+  if @level == 0 { return none }
+  Cell { level: @level - 1, column: @column / 2, row: @row / 2 }
+}
+
 // In reading order.
 pub fn Cell.quarters(self) -> [Cell; 4] {
   require @level < max_level
