@@ -1,6 +1,7 @@
-// DISPATCH_TOKENS=NAME:TOKEN broker --dispatch HOST:PORT
+// DISPATCH_TOKENS=NAME:TOKEN broker --drivers HOST:PORT --dispatch HOST:PORT
 //
-// Keeps the ride requests that the dispatch system publishes.
+// Takes ride requests from the dispatch system, and sends each driver the counts for their view.
+// Each has its own port, so that dispatch's can be on a private network.
 
 import cli
 import codec
@@ -10,10 +11,24 @@ import server/config
 import server/listener
 import ./demand { Shared }
 import ./dispatch
+import ./driver
 import ./wire
 
 data Options is cli.Cli {
+  drivers: net.Address,   // where drivers connect
   dispatch: net.Address,  // where the dispatch system connects
+}
+
+fn serve_drivers(address: net.Address) {
+  has_listened = listener.serve(
+    address.host,
+    address.port,
+    driver.options,
+    port => Console.line("listening for drivers on {address.line_with_port(port)}"),
+    connection => driver.handle_connection(edit connection),
+    wire.send_goodbye,
+  )
+  if not has_listened { tasks.quit(1) }
 }
 
 fn serve_dispatch(address: net.Address, tokens: config.Tokens) {
@@ -33,5 +48,10 @@ fn serve_dispatch(address: net.Address, tokens: config.Tokens) {
 fn main() {
   options = cli.read<Options>("broker")
   tokens = config.tokens_from_env("DISPATCH_TOKENS")
-  with Shared = demand.new() { serve_dispatch(options.dispatch, tokens) }
+  with Shared = demand.new() {
+    _ = tasks.all(
+      () => serve_drivers(options.drivers),
+      () => serve_dispatch(options.dispatch, tokens),
+    )
+  }
 }

@@ -7,7 +7,10 @@ const token = "0123456789abcdef"
 
 // Starts the broker, and signs in on the connection named "dispatch".
 fn with_broker(scenario: fn()) {
-  settings: List<Str> = ["--dispatch", "127.0.0.1:8090", "DISPATCH_TOKENS=hq:0123456789abcdef"]
+  settings: List<Str> = [
+    "--drivers", "127.0.0.1:8090", "--dispatch", "127.0.0.1:9000",
+    "DISPATCH_TOKENS=hq:0123456789abcdef",
+  ]
   scenarios.run(main, settings: settings, () => {
     _ = sign_in("dispatch")
     scenario()
@@ -21,7 +24,7 @@ fn send(connection: Str, text: Str) -> Text {
 
 // Returns the broker's run id.
 fn sign_in(connection: Str) -> Text {
-  connect_to(connection, 8090)
+  connect_to(connection, 9000)
   send(connection, "auth {token}\n").strip_prefix("ready ") else panic("the token was refused")
 }
 
@@ -60,8 +63,12 @@ test "a line that isn't an event closes the connection" {
 
 test "nobody publishes without the token" {
   with_broker(() => {
+    expect_hangup("driver", "auth {token}\nopen a 1 1\n", "error bad-command\n")
+    connect_to("no-token", 9000)
     expect_hangup("no-token", "open a 1 1\n", "error bad-command\n")
+    connect_to("wrong-token", 9000)
     expect_hangup("wrong-token", "auth {token}0\nopen a 1 1\n", "error bad-token\n")
+    expect send("driver", "view 1 0 0 16 16 1\n") == "confirmed 1\nadd 20/0/0=0\nend\n"
   })
 }
 
@@ -69,6 +76,57 @@ test "the dispatch system may stay quiet" {
   with_broker(() => {
     wait(1h, jumps: 10)
     expect publish("open a 1 1\n") == "ok\n"
+  })
+}
+
+// ## Views
+
+test "riders on boundaries are each counted once" {
+  with_broker(() => {
+    _ = publish("open middle 8 8\nopen top 8 0\nopen left 0 8\nopen outside 16 16\n")
+    expect send("ann", "view 1 0 0 16 16 4\n")
+      == "confirmed 1\nadd 21/0/0=0\nadd 21/1/0=1\nadd 21/0/1=1\nadd 21/1/1=1\nend\n"
+  })
+}
+
+test "a pan sends only what came into view, and the same view again sends nothing" {
+  with_broker(() => {
+    _ = publish("open a 1 1\nopen b 17 1\nopen c 33 1\n")
+    expect send("ann", "view 1 0 0 32 16 2\n") == "confirmed 1\nadd 20/0/0=1\nadd 20/1/0=1\nend\n"
+    expect send("ann", "view 2 16 0 48 16 2\n") == "confirmed 2\ndrop 20/0/0\nadd 20/2/0=1\nend\n"
+    expect send("ann", "view 3 16 0 48 16 2\n") == "confirmed 3\nend\n"
+  })
+}
+
+test "zooming in splits a cell, and a lower limit merges it again" {
+  with_broker(() => {
+    _ = publish("open a 1 1\nopen b 9 1\nopen c 9 9\n")
+    expect send("ann", "view 1 0 0 16 16 2\n") == "confirmed 1\nadd 20/0/0=3\nend\n"
+    expect send("ann", "view 2 0 0 16 8 2\n")
+      == "confirmed 2\nsplit 20/0/0 21/0/0=1 21/1/0=1\nend\n"
+    expect send("ann", "view 3 0 0 16 8 1\n") == "confirmed 3\nmerge 21/0/0 21/1/0 20/0/0=3\nend\n"
+  })
+}
+
+test "a view that's empty or off the map is refused, and so is a bad limit" {
+  with_broker(() => {
+    for view in ["0 0 0 1", "0 1 1 0", "-1 0 1 1", "0 -1 1 1", "0 0 16777217 1", "0 0 1 16777217"] {
+      expect send("ann", "view 7 {view} 4\n") == "refused 7 bad-view\n"
+    }
+
+    for limit in [-1, 0, 4097] {
+      expect send("ann", "view 8 0 0 1 1 {limit}\n") == "refused 8 bad-limit\n"
+    }
+
+    expect send("ann", "view 9 0 0 16777216 16777216 4096\n") == "confirmed 9\nadd 0/0/0=0\nend\n"
+  })
+}
+
+test "a line that isn't a view closes the connection" {
+  with_broker(() => {
+    line = each("", "view 1 0 0 1 1", "view -1 0 0 1 1 1", "view 1 0 0 0 0 x", "x".repeat(300))
+    expect_hangup("ann", "{line}\nview 1 0 0 1 1 1\n", "error bad-command\n")
+    expect_hangup("bo", [255, '\n'], "error bad-command\n")
   })
 }
 
@@ -87,10 +145,12 @@ test "the run id changes only when the broker restarts" {
 test "a shutdown tells idle clients, and doesn't wait for them" {
   with_broker(() => {
     expect publish("open a 1 1\n") == "ok\n"
+    _ = send("ann", "view 1 0 0 16 16 1\n")
     since = checkpoint()
     send_sigterm()
     expect since.exit_codes() == [0]
     expect checkpoint().at - since.at < 1000
     expect_hangup("dispatch", "", "error shutting-down\n")
+    expect_hangup("ann", "", "error shutting-down\n")
   })
 }
