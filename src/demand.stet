@@ -1,24 +1,32 @@
 // The open requests, and a quadtree of their counts. This is all that connections share.
-import shared_state { SharedState, Table, Visitor }
+import shared_state { SharedState, Table, Tx, Visitor }
+import tasks
 import ./grid { Cell, Point, is_inside, max_level }
 
 const max_open_requests = 1_000_000
+const cell_changed = tasks.Notify.new()
 
 pub shared port Shared = SharedState<Demand>
 
 pub type RequestId = Text where 1 <= it.size <= 64
 
+// Is woken whenever a request opens or closes inside the cell.
+pub fn news_of(cell: Cell) -> tasks.Notify { cell_changed.derive(cell.number()) }
+
+data Tally { count: Int, version: Int }
+
 // The quadtree has a row for each cell that isn't empty, at every level. So a count is one lookup,
 // and an event changes one row at each level.
-type Quadtree { counts: Table<Cell, Int> = Table() }
+type Quadtree { tallies: Table<Cell, Tally> = Table(), last_version: Int = 0 }
 
-fn Quadtree.count(self, cell: Cell) -> Int { @counts.get(cell) else 0 }
+fn Quadtree.count(self, cell: Cell) -> Int { @tallies.get(cell)?.count else 0 }
 
-fn Quadtree.add(edit self, point: Point, amount: Int) {
+fn Quadtree.add(edit self, edit tx: Tx, point: Point, amount: Int) {
   claim every cell: Cell {
     @count(cell) == (old self).count(cell) + if is_inside(point, cell) { amount } else { 0 }
   }
 
+  @last_version += 1
   for level in 0..max_level + 1 {
     invariant every other: Cell {
       is_done = other.level < level and is_inside(point, other)
@@ -27,7 +35,13 @@ fn Quadtree.add(edit self, point: Point, amount: Int) {
 
     cell = point.cell_at(level)
     count = @count(cell) + amount
-    if count == 0 { @counts.remove(cell) } else { @counts.put(cell, count) }
+    if count == 0 {
+      @tallies.remove(cell)
+    } else {
+      @tallies.put(cell, Tally { count, version: @last_version })
+    }
+
+    tx.wake_all(news_of(cell))
   }
 }
 
@@ -49,7 +63,7 @@ pub data Full {}
 
 fn Demand.visit_tables(edit self, edit visitor: Visitor) {
   @requests.visit(edit visitor)
-  @tree.counts.visit(edit visitor)
+  @tree.tallies.visit(edit visitor)
 }
 
 pub fn Demand.new() -> Demand { Demand {} }
@@ -62,27 +76,36 @@ pub fn Demand.count(self, cell: Cell) -> Int {
   @tree.count(cell)
 }
 
+// While this stays the same, so does every count inside the cell. It's none for an empty cell.
+pub fn Demand.version(self, cell: Cell) -> Int? { @tree.tallies.get(cell)?.version }
+
 // Opens a request, or moves it if it's already open, so a message that's sent twice does no harm.
-pub fn Demand.open(edit self, id: RequestId, point: Point, capacity: Size = max_open_requests) {
+pub fn Demand.open(
+  edit self,
+  edit tx: Tx,
+  id: RequestId,
+  point: Point,
+  capacity: Size = max_open_requests,
+) {
   claim fails == (not old @open_requests.has(id) and old @requests.size() >= capacity)
   claim if succeeds { @open_requests == (old @open_requests).with_entry(id, point) }
 
   if @requests.get(id) is some(earlier) {
-    @tree.add(earlier, -1)
+    @tree.add(edit tx, earlier, -1)
   } else if @requests.size() >= capacity {
     fail Full {}
   }
 
-  @tree.add(point, 1)
+  @tree.add(edit tx, point, 1)
   @requests.put(id, point)
   @open_requests = proof_only(@open_requests.with_entry(id, point))
 }
 
 // Does nothing if the request isn't open.
-pub fn Demand.close(edit self, id: RequestId) {
+pub fn Demand.close(edit self, edit tx: Tx, id: RequestId) {
   claim @open_requests == (old @open_requests).without(id)
 
-  @tree.add(@requests.get(id) else return, -1)
+  @tree.add(edit tx, @requests.get(id) else return, -1)
   @requests.remove(id)
   @open_requests = proof_only(@open_requests.without(id))
 }

@@ -35,11 +35,14 @@ fn publish(event: Event) -> Str {
     :open(_, none) => return "error off-the-map\n"
     :open(id, some(point)) => {
       if not config.has_memory_for_growth() { return "error full\n" }
-      shared_state.change(Shared, (demand, _) => demand.open(id, point)) catch demand.Full(_) {
+      shared_state.change(
+        Shared,
+        (demand, tx) => demand.open(edit tx, id, point),
+      ) catch demand.Full(_) {
         return "error full\n"
       }
     }
-    :close(id) => shared_state.change(Shared, (demand, _) => demand.close(id))
+    :close(id) => shared_state.change(Shared, (demand, tx) => demand.close(edit tx, id))
   }
 
   "ok\n"

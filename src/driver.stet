@@ -9,6 +9,11 @@ import ./grid { Cell, View }
 import ./layout { Picture }
 import ./wire
 
+// Events that come closer together than this share an update. A new view doesn't wait for it.
+const update_interval = 100ms
+
+const no_news = tasks.Notify.new()  // Nothing wakes this.
+
 pub const options: listener.Options = listener.Options {
   read_timeout: 60s,
   shutdown_timeout: 4s,
@@ -47,29 +52,89 @@ fn format_batch(heading: Str, id: u64, batch: [Change]) -> Text {
   text + "end\n"
 }
 
+// A driver's one subscription, and what they've been sent. Only their own task has it, and it holds
+// no queue. So a driver who falls behind skips ahead, and a new view leaves nothing of the old one.
+type Feed {
+  subscription: Subscription,
+  area: Cell,  // Nothing outside this cell affects the picture.
+  held: Picture = Picture(),
+  version: Int? = none,  // The area's version when `held` was worked out.
+  next_update: MonotonicTime,
+}
+
+fn Feed.is_stale(self) -> Bool {
+  shared_state.read(Shared, demand => demand.version(@area)) != @version
+}
+
 // Brings `held` up to date, and returns the changes that do the same for the driver.
-fn catch_up(edit held: Picture, subscription: Subscription) -> List<Change> {
-  next = shared_state.read(
+fn Feed.catch_up(edit self) -> List<Change> {
+  Subscription { view, limit, .. } = @subscription
+  (next, version) = shared_state.read(
     Shared,
-    demand => layout.picture_of(demand, subscription.view, subscription.limit),
+    demand => (layout.picture_of(demand, view, limit), demand.version(@area)),
   )
-  batch = changes.between(held, next)
-  held = next
+  batch = changes.between(@held, next)
+  @held = next
+  @version = version
   batch
+}
+
+// Starts a feed for a driver who already has `held`.
+fn confirm(
+  edit connection: listener.Connection,
+  subscription: Subscription,
+  take held: Picture,
+) -> Feed {
+  area = subscription.view.enclosing_cell()
+  var feed = Feed { subscription, area, held, next_update: Clock.monotonic() }
+  connection.send(format_batch("confirmed", subscription.id, feed.catch_up()))
+  feed.next_update = Clock.monotonic() + update_interval
+  feed
+}
+
+// Sends updates until the driver has sent a whole line, or too much for one.
+fn Feed.follow(edit self, edit connection: listener.Connection) {
+  loop {
+    if Clock.monotonic() >= @next_update and @is_stale() {
+      batch = @catch_up()
+      if not batch.is_empty() {
+        connection.send(format_batch("update", @subscription.id, batch))
+      }
+
+      // The pause starts after the send, so that even a slow driver's next view gets to be read.
+      @next_update = Clock.monotonic() + update_interval
+    }
+
+    connection.mark_idle()
+    input = connection.buffered()
+    if input.has('\n') or input.size > wire.max_line_size + "\r".size { return }
+
+    pause = @next_update - Clock.monotonic()
+    _ = if pause > 0s {
+      connection.wait_for_more_input_or(no_news, pause, () => false)
+    } else {
+      connection.wait_for_more_input_or(demand.news_of(@area), forever, () => @is_stale())
+    }
+  }
 }
 
 pub fn handle_connection(edit connection: listener.Connection) {
   // Nothing that a driver sends can change the requests.
   claim shared_state.change never called
 
-  var held = Picture()
+  var feed: Feed? = none
   loop {
     connection.mark_idle()
+
+    // A driver who sends many views at once takes turns with everyone else.
+    if not tasks.yield_now() { fail listener.EndReason.draining }
+    if edit feed is some(current) { current.follow(edit connection) }
     line = connection.read_line(wire.max_line_size)
     match parse_command(line) else return connection.send("error bad-command\n") {
       :subscribe(subscription) => {
-        batch = catch_up(edit held, subscription)
-        connection.send(format_batch("confirmed", subscription.id, batch))
+        held = feed.take()?.held else Picture()
+        feed = confirm(edit connection, subscription, held)
+        connection.idle_timeout = forever  // A driver may only listen from now on.
       }
       :bad_view(id) => connection.send("refused {id} bad-view\n")
       :bad_limit(id) => connection.send("refused {id} bad-limit\n")

@@ -35,6 +35,9 @@ pub fn Point.cell_at(self, level: Level) -> Cell {
 
 pub fn Cell.side(self) -> Int { 1 << (max_level - @level) }
 
+// No two cells have the same number.
+pub fn Cell.number(self) -> Int { (1 << (2 * @level)) + (@row << @level) + @column }
+
 pub fn Cell.parent(self) -> Cell? {
   if @level == 0 { return none }
   Cell { level: @level - 1, column: @column / 2, row: @row / 2 }
@@ -73,6 +76,15 @@ pub fn View.on_map(left: Int, top: Int, right: Int, bottom: Int) -> View? {
 }
 
 pub fn View.longer_side(self) -> Int { max(@right - @left, @bottom - @top) }
+
+// The smallest cell that holds the whole view.
+pub fn View.enclosing_cell(self) -> Cell {
+  first = Point { x: @left, y: @top }
+  last = Point { x: @right - 1, y: @bottom - 1 }
+  var level: Level = max_level
+  while first.cell_at(level) != last.cell_at(level) { level -= 1 }
+  first.cell_at(level)
+}
 
 pub fn View.overlaps(self, cell: Cell) -> Bool {
   claim every point: Point {

@@ -1,11 +1,12 @@
+import shared_state { Tx }
 import ./grid { map_size, max_level }
 
 // Sixteen points across, in the map's corner. That's one cell at level 20.
 const corner: View = View { left: 0, top: 0, right: 16, bottom: 16 }
 
 fn demand_at(points: [Point]) -> Demand {
-  var demand = Demand()
-  for i, point in points { demand.open("r{i}", point) }
+  var demand = Demand(), tx = Tx.for_test()
+  for i, point in points { demand.open(edit tx, "r{i}", point) }
   demand
 }
 

@@ -1,4 +1,5 @@
 // These tests run the real main on a simulated network and clock.
+import tasks
 import server/scenarios { checkpoint, connect_to, kill, send_sigterm, start, wait, write_bytes }
 
 with scenarios
@@ -21,6 +22,8 @@ fn with_broker(scenario: fn()) {
 fn send(connection: Str, text: Str) -> Text {
   write_bytes(connection, text, 1s).bytes().utf8_lossy()
 }
+
+fn receive(connection: Str) -> Text { send(connection, "") }
 
 // Returns the broker's run id.
 fn sign_in(connection: Str) -> Text {
@@ -127,6 +130,89 @@ test "a line that isn't a view closes the connection" {
     line = each("", "view 1 0 0 1 1", "view -1 0 0 1 1 1", "view 1 0 0 0 0 x", "x".repeat(300))
     expect_hangup("ann", "{line}\nview 1 0 0 1 1 1\n", "error bad-command\n")
     expect_hangup("bo", [255, '\n'], "error bad-command\n")
+  })
+}
+
+// ## Live updates
+
+test "cells split where riders appear, and merge when they leave" {
+  with_broker(() => {
+    expect send("ann", "view 1 0 0 16 8 5\n") == "confirmed 1\nadd 20/0/0=0\nend\n"
+    _ = publish("open a 1 1\n")
+    expect receive("ann")
+      == "update 1\nsplit 20/0/0 22/0/0=1 21/1/0=0 22/1/0=0 22/0/1=0 22/1/1=0\nend\n"
+    _ = publish("open b 1 1\n")
+    expect receive("ann") == "update 1\ncount 22/0/0=2\nend\n"
+    _ = publish("close a\nclose b\n")
+    expect receive("ann").ends_with(" 20/0/0=0\nend\n")
+  })
+}
+
+test "a request that moves is seen to leave one view and enter another" {
+  with_broker(() => {
+    _ = publish("open a 1 1\n")
+    _ = send("ann", "view 1 0 0 16 16 1\n")
+    _ = send("bo", "view 1 16 0 32 16 1\n")
+    _ = publish("open a 2 2\n")
+    expect receive("ann") == "" and receive("bo") == ""
+    _ = publish("open a 16 2\n")
+    expect receive("ann") == "update 1\ncount 20/0/0=0\nend\n"
+    expect receive("bo") == "update 1\ncount 20/1/0=1\nend\n"
+  })
+}
+
+test "a confirmed view ends the old one's updates, and a refused one doesn't" {
+  with_broker(() => {
+    _ = send("ann", "view 1 0 0 16 16 1\n")
+    expect send("ann", "view 2 16 0 16 16 1\n") == "refused 2 bad-view\n"
+    _ = publish("open a 1 1\n")
+    expect receive("ann") == "update 1\ncount 20/0/0=1\nend\n"
+
+    expect send("ann", "view 3 16 0 32 16 1\n") == "confirmed 3\ndrop 20/0/0\nadd 20/1/0=0\nend\n"
+    _ = publish("open b 1 1\n")
+    expect receive("ann") == ""
+    _ = publish("open c 17 1\n")
+    expect receive("ann") == "update 3\ncount 20/1/0=1\nend\n"
+  })
+}
+
+test "updates carry on while a driver's next view has only partly arrived" {
+  with_broker(() => {
+    _ = send("ann", "view 1 0 0 16 16 1\nview 2 0 0")
+    _ = publish("open a 1 1\n")
+    expect receive("ann") == "update 1\ncount 20/0/0=1\nend\n"
+    expect send("ann", " 16 16 1\n") == "confirmed 2\nend\n"
+    expect_hangup("ann", "x".repeat(300), "error bad-command\n")
+  })
+}
+
+test "a driver may only listen, but not without a view or halfway through a line" {
+  with_broker(() => {
+    _ = send("ann", "view 1 0 0 16 16 1\n")
+    _ = send("silent", "")
+    _ = send("stalled", "view 1 0 0 16 16 1\nview 2")
+    wait(1h, jumps: 10)
+    expect_hangup("silent", "", "")
+    expect_hangup("stalled", "", "")
+    _ = publish("open a 1 1\n")
+    expect receive("ann") == "update 1\ncount 20/0/0=1\nend\n"
+  })
+}
+
+test "a steady stream of events makes ten updates a second" {
+  with_broker(() => {
+    _ = send("ann", "view 1 0 0 16 16 1\n")
+
+    // A scene's write takes 100 ms, so each event has a connection of its own.
+    for i in 0..50 { _ = sign_in("hq-{i}") }
+    _ = tasks.map_index(50, i => {
+      _ = tasks.sleep(20ms * i)
+      send("hq-{i}", "open r{i} 1 1\n")
+    })
+
+    updates = receive("ann")
+    expect 10 <= updates.count("update") <= 11
+    expect updates.ends_with("=50\nend\n")
   })
 }
 
