@@ -1,6 +1,9 @@
 // These tests run the real main on a simulated network and clock.
 import tasks
-import server/scenarios { checkpoint, connect_to, kill, send_sigterm, start, wait, write_bytes }
+import server/scenarios {
+  checkpoint, close, connect_to, kill, send_sigterm, start, wait, write_bytes,
+}
+import ./phone { Phone, Rectangle }
 
 with scenarios
 
@@ -213,6 +216,118 @@ test "a steady stream of events makes ten updates a second" {
     updates = receive("ann")
     expect 10 <= updates.count("update") <= 11
     expect updates.ends_with("=50\nend\n")
+  })
+}
+
+// ## Whole sessions, as a phone sees them
+
+// A small area around the middle of the map, where cells of every size have a boundary.
+const origin = (1 << 23) - 8
+
+type Near = Int where 0 <= it < 16
+type Rider = ann | bo | cy | di | ed
+type SmallLimit = Int where 1 <= it <= 24
+type Step = open(Rider, Near, Near) | close(Rider) | pan(Near, Near, Near, Near, SmallLimit)
+type Session = List<Step> where it.size <= 30
+
+fn rectangle(left: Int, top: Int, width: Int, height: Int) -> Rectangle {
+  Rectangle {
+    left: origin + left,
+    top: origin + top,
+    right: origin + left + width,
+    bottom: origin + top + height,
+  }
+}
+
+fn expect_settled(phone: Phone, riders: [(Int, Int)]) {
+  phone.expect_up_to_date(riders)
+  phone.expect_same_as_new(line => send("newcomer", line))
+  close("newcomer")
+}
+
+test "a phone's map is right after every event and every pan" (steps: Session) {
+  with_broker(() => {
+    var phone = Phone(), riders = Map<Rider, (Int, Int)>()
+    phone.receive(send("phone", phone.pan(rectangle(0, 0, 16, 16), 16)))
+    for step in steps {
+      match step {
+        :open(rider, x, y) => {
+          riders[rider] = (origin + x, origin + y)
+          expect publish("open {rider} {origin + x} {origin + y}\n") == "ok\n"
+        }
+        :close(rider) => {
+          riders.swap_remove(rider)
+          expect publish("close {rider}\n") == "ok\n"
+        }
+        :pan(x, y, width, height, limit) => {
+          phone.receive(send("phone", phone.pan(rectangle(x, y, width + 1, height + 1), limit)))
+        }
+      }
+
+      phone.receive(receive("phone"))
+      expect_settled(phone, riders.values())
+    }
+  })
+}
+
+fn pan_around(name: Str, edit phone: Phone) {
+  for x in [0, 9, 3] {
+    lines = phone.pan(rectangle(x, 0, 6, 6), 10) + phone.pan(rectangle(x + 1, 1, 6, 6), 7)
+    phone.receive(send(name, lines))
+  }
+}
+
+// Each publisher leaves one rider, and both fight over another, whom they both close in the end.
+fn publish_around(name: Str, y: Int) {
+  for x in [2, 11, 5] {
+    point = "{origin + x} {origin + y}"
+    expect send(name, "open shared {point}\nopen {name} {point}\n") == "ok\nok\n"
+  }
+
+  expect send(name, "close shared\n") == "ok\n"
+}
+
+test "drivers who pan while two dispatchers publish never hear of an abandoned view" {
+  with_broker(() => {
+    var phones: List<Phone> = [Phone(), Phone()]
+    _ = sign_in("backup")
+    _ = simulate(
+      only: [],
+      () => tasks.all(
+        () => tasks.each(edit phones, (i, phone) => pan_around("phone-{i}", edit phone)),
+        () => publish_around("dispatch", 2),
+        () => publish_around("backup", 4),
+      ),
+    )
+
+    wait(1s)
+    for i in 0..phones.size {
+      phones[i].receive(receive("phone-{i}"))
+      expect_settled(phones[i], [(origin + 5, origin + 2), (origin + 5, origin + 4)])
+    }
+  })
+}
+
+test "a driver who stops reading holds nobody up, and then skips ahead to a new view" {
+  with_broker(() => {
+    // Each round moves the riders to the other half of the view, which changes most of the cells. A
+    // driver who kept up would get an update for every round.
+    view = rectangle(0, 0, 1 << 20, 1 << 20)
+    rounds = 40
+    var slow = Phone(), riders = List<(Int, Int)>()
+    slow.receive(send("slow", slow.pan(view, 100)))
+    _ = send("quick", "view 1 0 0 16 16 1\n")
+    for round in 1..=rounds {
+      riders = List.filled_by(2, i => (origin + 99_999 * i + round, origin + 600_000 * (round % 2)))
+      var events = "open corner{round} 1 1\n"
+      for i, (x, y) in riders { events.add("open r{i} {x} {y}\n") }
+      expect publish(events) == "ok\n".repeat(3)
+      expect receive("quick") == "update 1\ncount 20/0/0={round}\nend\n"
+    }
+
+    slow.receive(send("slow", slow.pan(rectangle(0, 0, 64, 64), 10)))
+    expect slow.updates < rounds
+    expect_settled(slow, riders + List.filled(rounds, (1, 1)))
   })
 }
 
