@@ -9,6 +9,8 @@ import ./grid { Coordinate, Point }
 import ./wire
 
 pub const options: listener.Options = listener.Options {
+  max_connections: 256,
+  files_per_connection: 0,
   read_timeout: 60s,
   shutdown_timeout: 4s,
   limits: tasks.Limits { cpu: :per_slice(10s), memory: 1 << 20 },

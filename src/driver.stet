@@ -7,6 +7,7 @@ import ./cover { Limit, max_limit }
 import ./demand { Shared }
 import ./grid { Cell, View }
 import ./layout { Picture }
+import ./turns { NewViews, Updates }
 import ./wire
 
 // Events that come closer together than this share an update. A new view doesn't wait for it.
@@ -17,6 +18,7 @@ const no_news = tasks.Notify.new()  // Nothing wakes this.
 pub const options: listener.Options = listener.Options {
   read_timeout: 60s,
   shutdown_timeout: 4s,
+  files_per_connection: 0,
   memory_per_connection: 128 * max_limit,
   limits: tasks.Limits { cpu: :per_slice(10s), memory: 16 << 20 },
 }
@@ -87,7 +89,9 @@ fn confirm(
 ) -> Feed {
   area = subscription.view.enclosing_cell()
   var feed = Feed { subscription, area, held, next_update: Clock.monotonic() }
-  connection.send(format_batch("confirmed", subscription.id, feed.catch_up()))
+  connection.flush()
+  batch = turns.wait_for(NewViews, () => feed.catch_up())
+  connection.send(format_batch("confirmed", subscription.id, batch))
   feed.next_update = Clock.monotonic() + update_interval
   feed
 }
@@ -96,7 +100,8 @@ fn confirm(
 fn Feed.follow(edit self, edit connection: listener.Connection) {
   loop {
     if Clock.monotonic() >= @next_update and @is_stale() {
-      batch = @catch_up()
+      connection.flush()
+      batch = turns.wait_for(Updates, () => @catch_up())
       if not batch.is_empty() {
         connection.send(format_batch("update", @subscription.id, batch))
       }
@@ -125,9 +130,6 @@ pub fn handle_connection(edit connection: listener.Connection) {
   var feed: Feed? = none
   loop {
     connection.mark_idle()
-
-    // A driver who sends many views at once takes turns with everyone else.
-    if not tasks.yield_now() { fail listener.EndReason.draining }
     if edit feed is some(current) { current.follow(edit connection) }
     line = connection.read_line(wire.max_line_size)
     match parse_command(line) else return connection.send("error bad-command\n") {

@@ -12,6 +12,7 @@ import server/listener
 import ./demand { Shared }
 import ./dispatch
 import ./driver
+import ./turns { NewViews, Updates }
 import ./wire
 
 data Options is cli.Cli {
@@ -48,7 +49,7 @@ fn serve_dispatch(address: net.Address, tokens: config.Tokens) {
 fn main() {
   options = cli.read<Options>("broker")
   tokens = config.tokens_from_env("DISPATCH_TOKENS")
-  with Shared = demand.new() {
+  with Shared = demand.new(), NewViews = turns.new_line(), Updates = turns.new_line() {
     _ = tasks.all(
       () => serve_drivers(options.drivers),
       () => serve_dispatch(options.dispatch, tokens),

@@ -311,9 +311,9 @@ test "drivers who pan while two dispatchers publish never hear of an abandoned v
 test "a driver who stops reading holds nobody up, and then skips ahead to a new view" {
   with_broker(() => {
     // Each round moves the riders to the other half of the view, which changes most of the cells. A
-    // driver who kept up would get an update for every round.
+    // driver who kept up would get at least one update for every round.
     view = rectangle(0, 0, 1 << 20, 1 << 20)
-    rounds = 40
+    rounds = 80
     var slow = Phone(), riders = List<(Int, Int)>()
     slow.receive(send("slow", slow.pan(view, 100)))
     _ = send("quick", "view 1 0 0 16 16 1\n")
