@@ -1,0 +1,108 @@
+// Runs the built broker at its largest sizes, on real sockets: a million open requests, and more
+// drivers at the largest limit than it can update ten times a second.
+import exec
+import net
+import settings
+import server/listener { Connection }
+
+const token: Literal = "0123456789abcdef"
+const side = 1000  // There's one rider at each point of a square this wide.
+const limit = 4096
+
+fn connect(port: net.Port) -> net.Conn { net.connect("127.0.0.1", port) }
+
+fn read_line(edit connection: Connection) -> Text { connection.read_line(1 << 20).utf8_lossy() }
+
+fn expect_line(edit connection: Connection, expected: Str) {
+  line = read_line(edit connection)
+  if line != expected { panic("expected {expected}, but got {line}") }
+}
+
+// Publishes an event for each point in a row.
+fn publish_row(edit dispatch: Connection, event: fn(Int) -> Text) {
+  dispatch.send(List.filled_by(side, x => event(x)).join(""))
+  for _ in 0..side { expect_line(edit dispatch, "ok") }
+}
+
+fn number(word: Str) -> Int { word.to_int() else panic("{word} isn't a number") }
+
+// Applies what a driver is sent, up to the end of the batch that confirms the view `id`.
+fn read_until_confirmed(edit driver: Connection, edit cells: Map<Text, Int>, id: Int) {
+  var is_confirmed = false
+  loop {
+    line = read_line(edit driver)
+    match line.words().list() {
+      ["confirmed", word] => is_confirmed = number(word) == id
+      ["update", _] => {}
+      ["end"] => if is_confirmed { return }
+      words => for word in words[1..] {
+        (cell, count) = word.cut('=')
+        if count is some(text) { cells[cell] = number(text) } else { cells.swap_remove(cell) }
+      }
+    }
+  }
+}
+
+// Checks the cells of a view of the whole square, when the rows above `first_row` are empty.
+fn check_cells(cells: Map<Text, Int>, first_row: Int) {
+  if not limit - 3 < cells.size <= limit { panic("a driver has {cells.size} cells") }
+  for cell, count in cells {
+    [level, column, row] = cell.split('/').map(part => number(part)) else panic("bad cell {cell}")
+    size = 1 << (24 - level)
+    width = min((column + 1) * size, side) - column * size
+    height = max(min((row + 1) * size, side) - max(row * size, first_row), 0)
+    if count != width * height { panic("{cell} has a count of {count}") }
+  }
+
+  if cells.values().sum() != side * (side - first_row) { panic("some riders are in no cell") }
+}
+
+fn main() {
+  program = Env.get("PROGRAM") else panic("PROGRAM isn't set")
+  port = settings.port("PORT") else panic("PORT isn't set")
+  dispatch_port = port + 1
+  command = exec.any_program(program, [
+    "--drivers",
+    "127.0.0.1:{port}",
+    "--dispatch",
+    "127.0.0.1:{dispatch_port}",
+  ])
+  tokens = exec.EnvVar { name: "DISPATCH_TOKENS", value: "hq:{token}" }
+  start = exec.Start { output: :pipe, error: :inherit, settings: [tokens] }
+  :started(broker) = exec.start(command, start) else panic("the broker didn't start")
+  output = Exec.stream(broker, :output) else panic("the broker has no output")
+  var printed = ""
+  while printed.count("listening") < 2 {
+    printed.add((output.next() else panic("the broker didn't listen")).utf8_lossy())
+  }
+
+  dispatch_socket = connect(dispatch_port)
+  var dispatch = listener.wrap_outgoing(dispatch_socket.id(), 60s)
+  dispatch.send("auth {token}\n")
+  if not read_line(edit dispatch).starts_with("ready ") { panic("the token was refused") }
+  for y in 0..side { publish_row(edit dispatch, x => "open r{x}-{y} {x} {y}\n") }
+  dispatch.send("open one-too-many 0 0\n")
+  expect_line(edit dispatch, "error full")
+
+  sockets = List.filled_by(100, _ => connect(port))
+  var drivers = sockets.map(socket => listener.wrap_outgoing(socket.id(), 60s))
+  var pictures = List.filled(drivers.size, Map<Text, Int>())
+  for i in 0..drivers.size {
+    drivers[i].send("view 1 0 0 {side} {side} {limit}\n")
+    read_until_confirmed(edit drivers[i], edit pictures[i], 1)
+    check_cells(pictures[i], first_row: 0)
+  }
+
+  // This takes about a second. It took over a minute before drivers had to take turns.
+  began = Clock.monotonic()
+  for y in 0..30 { publish_row(edit dispatch, x => "close r{x}-{y}\n") }
+  if Clock.monotonic() - began > 30s { panic("the drivers held up the dispatch system") }
+
+  for i in 0..drivers.size {
+    drivers[i].send("view 2 0 0 {side} {side} {limit}\n")
+    read_until_confirmed(edit drivers[i], edit pictures[i], 2)
+    check_cells(pictures[i], first_row: 30)
+  }
+
+  if exec.stop(broker, :term, 10s) is not :exited(0) { panic("the broker didn't stop cleanly") }
+}
