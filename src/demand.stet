@@ -89,6 +89,7 @@ pub fn Demand.open(
 ) {
   claim fails == (not old @open_requests.has(id) and old @requests.size() >= capacity)
   claim if succeeds { @open_requests == (old @open_requests).with_entry(id, point) }
+  claim if fails { @open_requests == old @open_requests }
 
   if @requests.get(id) is some(earlier) {
     @tree.add(edit tx, earlier, -1)

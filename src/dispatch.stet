@@ -66,7 +66,7 @@ fn check_sign_in(edit connection: listener.Connection, tokens: config.Tokens) ->
 // has to publish everything again.
 pub fn handle_connection(edit connection: listener.Connection, tokens: config.Tokens, run_id: Str) {
   // Nothing changes until the client has shown a valid token.
-  claim before publish(_) { auth_throttle.verify_token_text returned :valid(_) }
+  claim before shared_state.change { auth_throttle.verify_token_text returned :valid(_) }
 
   if check_sign_in(edit connection, tokens) is some(refusal) { return connection.send(refusal) }
   connection.send("ready {run_id}\n")

@@ -106,7 +106,8 @@ fn Feed.follow(edit self, edit connection: listener.Connection) {
         connection.send(format_batch("update", @subscription.id, batch))
       }
 
-      // The pause starts after the send, so that even a slow driver's next view gets to be read.
+      // The pause starts after the write, so that even a slow driver's next view gets to be read.
+      connection.flush()
       @next_update = Clock.monotonic() + update_interval
     }
 

@@ -112,3 +112,17 @@ test "the cells are those that the model chooses, anywhere on the map" (
 ) {
   expect show(picture_of(demand_at(points), view, limit)) == model(points, view, limit)
 }
+
+// A driver is only woken for requests in that cell, so this is what keeps their picture live.
+test "riders outside the view's enclosing cell don't affect the picture" (
+  riders: List<(Near, Near)>,
+  left: Near,
+  top: Near,
+  limit: SmallLimit,
+) {
+  view = View { left, top, right: left + each(1, 3), bottom: top + each(1, 5) }
+  area = view.enclosing_cell()
+  points = riders.map(((x, y)) => at(x, y))
+  inside = points.filter(point => point.cell_at(area.level) == area)
+  expect picture_of(demand_at(points), view, limit) == picture_of(demand_at(inside), view, limit)
+}
