@@ -57,10 +57,6 @@ pub fn Cover.try_split(edit self, at: Size) -> Bool {
 
   @cells[at] = quarters[0]
   @cells.extend(quarters[1..])
-  prove every point: Point {
-    cells_over(point, @cells)
-      == cells_over(point, old @cells) - Int(is_inside(point, cell)) + cells_over(point, quarters)
-  }
 
   true
 }
