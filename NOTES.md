@@ -16,3 +16,18 @@
 5. The changes that I'm sent bring my map up to date, and never repeat what I already have.
 6. Once my new view is confirmed, I hear nothing more about the old one.
 7. Only the dispatch system opens and closes requests, and no slow driver holds it or me up.
+
+## Other rules
+- A cell is split first if the whole view would fit in a quarter of it. After that the highest count
+  goes first, then the larger cell, and then the first in reading order.
+- A split that would pass the limit is skipped, and cheaper ones are still tried. An empty cell isn't
+  split, so a driver may have fewer cells than their limit.
+- The same view, limit and requests always give the same cells, however the driver got there.
+- With a limit below four, a view that crosses a large cell's boundary can get cells far larger than
+  itself, up to the whole map.
+- A driver gets at most ten updates a second, and one who reads slowly skips to the latest counts.
+- A connection is closed after a minute of silence before its first view or sign-in, or partway
+  through a line, and after a minute of not reading what's waiting for it. Otherwise it may be quiet.
+- A line has at most 256 bytes, and the dispatch port takes at most 256 connections.
+- When memory is nearly used up, every `open` gets `error full`, even a move. A `close` still works.
+- Events from one connection apply in order. Between connections, the last to arrive wins.
