@@ -60,6 +60,7 @@ pub spec fn requests_inside(requests: SpecMap<RequestId, Point>, cell: Cell) -> 
 }
 
 pub data Full {}
+pub data NotOpen {}
 
 fn Demand.visit_tables(edit self, edit visitor: Visitor) {
   @requests.visit(edit visitor)
@@ -102,11 +103,14 @@ pub fn Demand.open(
   @open_requests = proof_only(@open_requests.with_entry(id, point))
 }
 
-// Does nothing if the request isn't open.
+// Fails if the request isn't open, so that nothing is committed. When memory is short, committing a
+// change that removes no row would panic.
 pub fn Demand.close(edit self, edit tx: Tx, id: RequestId) {
+  claim fails == not old @open_requests.has(id)
   claim @open_requests == (old @open_requests).without(id)
 
-  @tree.add(edit tx, @requests.get(id) else return, -1)
+  point = @requests.get(id) else fail NotOpen {}
+  @tree.add(edit tx, point, -1)
   @requests.remove(id)
   @open_requests = proof_only(@open_requests.without(id))
 }

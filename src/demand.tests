@@ -22,7 +22,7 @@ test "a request is counted where it was last opened, and leaves nothing behind" 
   expect demand.tree.tallies.size() == max_level + 1
 
   demand.close(edit tx, "a")
-  demand.close(edit tx, "a")
+  expect demand.close(edit tx, "a") fails NotOpen {}
   expect demand.count(second.cell_at(level)) == 1
 
   demand.close(edit tx, "b")

@@ -44,7 +44,10 @@ fn publish(event: Event) -> Str {
         return "error full\n"
       }
     }
-    :close(id) => shared_state.change(Shared, (demand, tx) => demand.close(edit tx, id))
+    :close(id) => shared_state.change(
+      Shared,
+      (demand, tx) => demand.close(edit tx, id),
+    ) catch demand.NotOpen(_) {}  // It may have been sent twice.
   }
 
   "ok\n"

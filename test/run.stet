@@ -1,22 +1,10 @@
 // Runs the built broker at its largest sizes, on real sockets: a million open requests, and more
 // drivers at the largest limit than it can update ten times a second.
-import exec
-import net
-import settings
 import server/listener { Connection }
+import ./broker { connect, expect_line, read_line }
 
-const token: Literal = "0123456789abcdef"
 const side = 1000  // There's one rider at each point of a square this wide.
 const limit = 4096
-
-fn connect(port: net.Port) -> net.Conn { net.connect("127.0.0.1", port) }
-
-fn read_line(edit connection: Connection) -> Text { connection.read_line(1 << 20).utf8_lossy() }
-
-fn expect_line(edit connection: Connection, expected: Str) {
-  line = read_line(edit connection)
-  if line != expected { panic("expected {expected}, but got {line}") }
-}
 
 // Publishes an event for each point in a row.
 fn publish_row(edit dispatch: Connection, event: fn(Int) -> Text) {
@@ -57,34 +45,14 @@ fn check_cells(cells: Map<Text, Int>, first_row: Int) {
   if cells.values().sum() != side * (side - first_row) { panic("some riders are in no cell") }
 }
 
-fn main() {
-  program = Env.get("PROGRAM") else panic("PROGRAM isn't set")
-  port = settings.port("PORT") else panic("PORT isn't set")
-  dispatch_port = port + 1
-  command = exec.any_program(program, [
-    "--drivers",
-    "127.0.0.1:{port}",
-    "--dispatch",
-    "127.0.0.1:{dispatch_port}",
-  ])
-  tokens = exec.EnvVar { name: "DISPATCH_TOKENS", value: "hq:{token}" }
-  start = exec.Start { output: :pipe, error: :inherit, settings: [tokens] }
-  :started(broker) = exec.start(command, start) else panic("the broker didn't start")
-  output = Exec.stream(broker, :output) else panic("the broker has no output")
-  var printed = ""
-  while printed.count("listening") < 2 {
-    printed.add((output.next() else panic("the broker didn't listen")).utf8_lossy())
-  }
-
-  dispatch_socket = connect(dispatch_port)
-  var dispatch = listener.wrap_outgoing(dispatch_socket.id(), 60s)
-  dispatch.send("auth {token}\n")
-  if not read_line(edit dispatch).starts_with("ready ") { panic("the token was refused") }
+fn check_largest_sizes() {
+  dispatch_socket = connect(broker.dispatch_port())
+  var dispatch = broker.sign_in(dispatch_socket)
   for y in 0..side { publish_row(edit dispatch, x => "open r{x}-{y} {x} {y}\n") }
   dispatch.send("open one-too-many 0 0\n")
   expect_line(edit dispatch, "error full")
 
-  sockets = List.filled_by(100, _ => connect(port))
+  sockets = List.filled_by(100, _ => connect(broker.drivers_port()))
   var drivers = sockets.map(socket => listener.wrap_outgoing(socket.id(), 60s))
   var pictures = List.filled(drivers.size, Map<Text, Int>())
   for i in 0..drivers.size {
@@ -103,6 +71,6 @@ fn main() {
     read_until_confirmed(edit drivers[i], edit pictures[i], 2)
     check_cells(pictures[i], first_row: 30)
   }
-
-  if exec.stop(broker, :term, 10s) is not :exited(0) { panic("the broker didn't stop cleanly") }
 }
+
+fn main() { broker.run([], check_largest_sizes) }

@@ -1,0 +1,50 @@
+// What the scripts share: starting the built broker, and talking to it in lines.
+import exec
+import net
+import settings
+import server/listener { Connection }
+
+const token: Literal = "0123456789abcdef"
+
+pub fn drivers_port() -> net.Port { settings.port("PORT") else panic("PORT isn't set") }
+
+pub fn dispatch_port() -> net.Port { drivers_port() + 1 }
+
+// Runs `work` while the broker is listening, and then expects it to stop cleanly.
+pub fn run<E>(variables: [exec.EnvVar], work: fn() fails E) {
+  program = Env.get("PROGRAM") else panic("PROGRAM isn't set")
+  command = exec.any_program(program, [
+    "--drivers",
+    "127.0.0.1:{drivers_port()}",
+    "--dispatch",
+    "127.0.0.1:{dispatch_port()}",
+  ])
+  var environment = copy variables
+  environment.push(exec.EnvVar { name: "DISPATCH_TOKENS", value: "hq:{token}" })
+  start = exec.Start { output: :pipe, error: :inherit, settings: environment }
+  :started(broker) = exec.start(command, start) else panic("the broker didn't start")
+  output = Exec.stream(broker, :output) else panic("the broker has no output")
+  var printed = ""
+  while printed.count("listening") < 2 {
+    printed.add((output.next() else panic("the broker didn't listen")).utf8_lossy())
+  }
+
+  work()
+  if exec.stop(broker, :term, 10s) is not :exited(0) { panic("the broker didn't stop cleanly") }
+}
+
+pub fn connect(port: net.Port) -> net.Conn { net.connect("127.0.0.1", port) }
+
+pub fn sign_in(socket: net.Conn) -> Connection {
+  var dispatch = listener.wrap_outgoing(socket.id(), 60s)
+  dispatch.send("auth {token}\n")
+  if not read_line(edit dispatch).starts_with("ready ") { panic("the token was refused") }
+  dispatch
+}
+
+pub fn read_line(edit connection: Connection) -> Text { connection.read_line(1 << 20).utf8_lossy() }
+
+pub fn expect_line(edit connection: Connection, expected: Str) {
+  line = read_line(edit connection)
+  if line != expected { panic("expected {expected}, but got {line}") }
+}
