@@ -4,7 +4,7 @@ import tasks
 import server/auth_throttle
 import server/config
 import server/listener
-import ./demand { RequestId, Shared }
+import ./demand { Demand, RequestId, Shared }
 import ./grid { Coordinate, Point }
 import ./wire
 
@@ -31,8 +31,36 @@ fn parse_event(line: [u8]) -> Event? {
   }
 }
 
+// The event's change was committed, or else it closed a request that wasn't open.
+spec fn was_applied(event: Event) -> Bool {
+  match event {
+    :open(_, none) => false
+    :open(id, some(point)) =>
+      Demand.open(id: id, point: point) returned _ and shared_state.change returned _
+    :close(id) => Demand.close(id: id) failed _
+      or (Demand.close(id: id) returned _ and shared_state.change returned _)
+  }
+}
+
 // Returns the reply.
 fn publish(event: Event) -> Str {
+  claim (result == "ok\n") == was_applied(event)
+  claim result == "ok\n" or shared_state.change never returned _
+
+  // No other request is touched.
+  claim before Demand.open(id: id, point: point) { event == :open(id, some(point)) }
+  claim before Demand.close(id: id) { event == :close(id) }
+
+  // An event is only refused for the reason that the reply gives.
+  claim result
+    == if event is :open(_, none) {
+      "error off-the-map\n"
+    } else if config.has_memory_for_growth returned false or Demand.open failed _ {
+      "error full\n"
+    } else {
+      "ok\n"
+    }
+
   match event {
     :open(_, none) => return "error off-the-map\n"
     :open(id, some(point)) => {
@@ -55,6 +83,12 @@ fn publish(event: Event) -> Str {
 
 // Reads the first line. Returns the reply that refuses it, or none if it has a valid token.
 fn check_sign_in(edit connection: listener.Connection, tokens: config.Tokens) -> Str? {
+  claim if succeeds {
+    (result is none) == auth_throttle.verify_token_text returned :valid(_)
+      and (result == "error bad-token\n") == auth_throttle.verify_token_text returned :invalid
+      and (result == "error try-later\n") == auth_throttle.verify_token_text returned :try_later
+  }
+
   connection.mark_idle()
   line = connection.read_line(wire.max_line_size)
   ["auth", token] = wire.words(line) else return "error bad-command\n"
@@ -70,6 +104,25 @@ fn check_sign_in(edit connection: listener.Connection, tokens: config.Tokens) ->
 pub fn handle_connection(edit connection: listener.Connection, tokens: config.Tokens, run_id: Str) {
   // Nothing changes until the client has shown a valid token.
   claim before shared_state.change { auth_throttle.verify_token_text returned :valid(_) }
+
+  // Each event is the one on the latest line, and `ok` is only ever the reply to that event.
+  claim before parse_event(line) { last listener.Connection.read_line returned line }
+  claim before publish(event) { last parse_event returned some(event) }
+  claim before listener.Connection.send(_, reply) {
+    if reply == "ok\n" {
+      last parse_event returned some(event) and last publish(event) returned "ok\n"
+    }
+  }
+
+  // Each event's reply is sent once, before the next line is read.
+  claim before listener.Connection.read_line {
+    not check_sign_in returned _ or listener.Connection.send.calls.size == 1 + publish.calls.size
+  }
+
+  claim before listener.Connection.read_line {
+    not publish called
+      or (last publish returned reply and last listener.Connection.send(_, reply) returned _)
+  }
 
   if check_sign_in(edit connection, tokens) is some(refusal) { return connection.send(refusal) }
   connection.send("ready {run_id}\n")

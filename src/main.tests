@@ -1,4 +1,5 @@
 // These tests run the real main on a simulated network and clock.
+import net
 import tasks
 import server/scenarios {
   checkpoint, close, connect_to, kill, send_sigterm, start, wait, write_bytes,
@@ -75,6 +76,41 @@ test "nobody publishes without the token" {
     connect_to("wrong-token", 9000)
     expect_hangup("wrong-token", "auth {token}0\nopen a 1 1\n", "error bad-token\n")
     expect send("driver", "view 1 0 0 16 16 1\n") == "confirmed 1\nadd 20/0/0=0\nend\n"
+  })
+}
+
+// Signs in on a new connection from outside the local network, where guesses are limited.
+fn sign_in_from_outside(guess: Str) -> Text {
+  connect_to("outsider", 9000)
+
+  // The listener asks where the client is twice, and the limit on guesses asks once.
+  outside = net.PeerKey { network: 7, subnet: 7, is_public: true }
+  for _ in 0..3 { Net.peer_key.answer_next(outside) }
+  send("outsider", "auth {guess}\n")
+}
+
+test "someone who keeps guessing is told to try later, and the real token still works" {
+  with_broker(() => {
+    for _ in 0..30 { expect sign_in_from_outside("guess") == "error bad-token\n" }
+    expect sign_in_from_outside("guess\nopen a 1 1") == "error try-later\n"
+    expect sign_in_from_outside(token).starts_with("ready ")
+    wait(1m)
+    expect sign_in_from_outside("guess") == "error bad-token\n"
+    expect send("ann", "view 1 0 0 16 16 1\n") == "confirmed 1\nadd 20/0/0=0\nend\n"
+  })
+}
+
+test "the dispatch port takes 256 connections, and another once one has closed" {
+  with_broker(() => {
+    _ = tasks.map_index(255, i => sign_in("hq-{i}"))
+    connect_to("extra", 9000)
+    expect_hangup("extra", "auth {token}\n", "error too-many-connections\n")
+    expect publish("open a 1 1\n") == "ok\n"
+    expect send("ann", "view 1 0 0 16 16 1\n") == "confirmed 1\nadd 20/0/0=1\nend\n"
+
+    close("hq-0")
+    _ = sign_in("extra")
+    expect send("extra", "close a\n") == "ok\n"
   })
 }
 
