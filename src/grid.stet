@@ -21,6 +21,16 @@ pub spec fn is_inside(point: Point, cell: Cell) -> Bool {
     and cell.row * side <= point.y < (cell.row + 1) * side
 }
 
+// All of `inner` lies in `outer`, which may be the same cell.
+pub spec fn is_within(inner: Cell, outer: Cell) -> Bool {
+  (small, large) = (1 << (max_level - inner.level), 1 << (max_level - outer.level))
+  outer.level <= inner.level
+    and outer.column * large <= inner.column * small
+    and (inner.column + 1) * small <= (outer.column + 1) * large
+    and outer.row * large <= inner.row * small
+    and (inner.row + 1) * small <= (outer.row + 1) * large
+}
+
 pub fn Point.cell_at(self, level: Level) -> Cell {
   claim result.level == level
 
@@ -35,10 +45,17 @@ pub fn Point.cell_at(self, level: Level) -> Cell {
 
 pub fn Cell.side(self) -> Int { 1 << (max_level - @level) }
 
-// No two cells have the same number.
 pub fn Cell.number(self) -> Int { (1 << (2 * @level)) + (@row << @level) + @column }
 
+pub proof fn numbers_are_unique(a: Cell, b: Cell) { claim (a.number() == b.number()) == (a == b) }
+
 pub fn Cell.parent(self) -> Cell? {
+  claim if result is some(parent) {
+    parent.level == @level - 1 and is_within(self, parent)
+  } else {
+    @level == 0
+  }
+
   if @level == 0 { return none }
   Cell { level: @level - 1, column: @column / 2, row: @row / 2 }
 }
@@ -46,6 +63,7 @@ pub fn Cell.parent(self) -> Cell? {
 // In reading order.
 pub fn Cell.quarters(self) -> [Cell; 4] {
   require @level < max_level
+  claim every quarter in result { is_within(quarter, self) }
 
   // The quarters share out the cell's points.
   claim every point: Point {
@@ -79,6 +97,10 @@ pub fn View.longer_side(self) -> Int { max(@right - @left, @bottom - @top) }
 
 // The smallest cell that holds the whole view.
 pub fn View.enclosing_cell(self) -> Cell {
+  claim every point: Point {
+    if is_in_view(point, self) { is_inside(point, result) }
+  }
+
   first = Point { x: @left, y: @top }
   last = Point { x: @right - 1, y: @bottom - 1 }
   var level: Level = max_level
@@ -91,7 +113,16 @@ pub fn View.overlaps(self, cell: Cell) -> Bool {
     if is_in_view(point, self) and is_inside(point, cell) { result }
   }
 
+  claim if result {
+    any point: Point { is_in_view(point, self) and is_inside(point, cell) }
+  }
+
   side = cell.side()
   (left, top) = (cell.column * side, cell.row * side)
+  spec corner = Point { x: max(left, @left), y: max(top, @top) }
+  prove if left < @right and @left < left + side and top < @bottom and @top < top + side {
+    is_in_view(corner, self) and is_inside(corner, cell)
+  }
+
   left < @right and @left < left + side and top < @bottom and @top < top + side
 }
