@@ -1,6 +1,6 @@
-// A set of cells that covers a view. It starts as the whole map and can only be split, so its rules
-// hold whichever cells are chosen for splitting.
-import ./grid { Cell, Point, View, is_in_view, is_inside, max_level }
+// A set of cells that covers a view. It starts as the view's enclosing cell and can only be split,
+// so its rules hold whichever cells are chosen for splitting.
+import ./grid { Cell, Point, View, is_in_view, is_inside, is_within, max_level }
 
 pub const max_limit = 4096
 
@@ -14,6 +14,7 @@ pub type Cover {
 }
   claim @cells.size <= @limit
   claim every cell in @cells { @view.overlaps(cell) }
+  claim every cell in @cells { is_within(cell, @view.enclosing_cell()) }
 
   // No point is in two cells, and every point of the view is in one.
   claim every point: Point {
@@ -25,12 +26,12 @@ pub spec fn cells_over(point: Point, cells: [Cell]) -> Int {
 }
 
 pub fn Cover.new(view: View, limit: Limit) -> Cover {
-  Cover { view, limit, cells: [grid.whole_map] }
+  Cover { view, limit, cells: [view.enclosing_cell()] }
 }
 
 fn quarters_in_view(cell: Cell, view: View) -> List<Cell> {
   require cell.level < max_level
-  claim every quarter in result { view.overlaps(quarter) }
+  claim every quarter in result { view.overlaps(quarter) and is_within(quarter, cell) }
   claim every point: Point {
     inside = Int(is_inside(point, cell))
     if is_in_view(point, view) {

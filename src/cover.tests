@@ -21,8 +21,7 @@ test "a quarter that only touches the view's edge is left out, and costs nothing
 }
 
 test "a single point can't be split" {
-  var cover = Cover(View { left: 5, top: 7, right: 6, bottom: 8 }, 1)
-  for _ in 0..max_level { expect cover.try_split(0) }
+  var cover = Cover(View { left: 5, top: 7, right: 6, bottom: 8 }, 4)
   expect not cover.try_split(0)
   expect cover.cells == [cell(max_level, 5, 7)]
 }

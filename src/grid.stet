@@ -12,8 +12,6 @@ pub type Level = Int where 0 <= it <= max_level
 pub data Cell { level: Level, column: Coordinate, row: Coordinate }
   where column < 1 << level and row < 1 << level
 
-pub const whole_map: Cell = Cell { level: 0, column: 0, row: 0 }
-
 // A cell includes its left and top edges. The other two belong to its neighbors.
 pub spec fn is_inside(point: Point, cell: Cell) -> Bool {
   side = 1 << (max_level - cell.level)

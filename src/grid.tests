@@ -5,6 +5,6 @@ test "a point on a boundary is in the cell that begins there" {
 }
 
 test "the top level is the whole map, and the bottom level is single points" (point: Point) {
-  expect point.cell_at(0) == whole_map
+  expect point.cell_at(0) == Cell { level: 0, column: 0, row: 0 }
   expect point.cell_at(max_level) == Cell { level: max_level, column: point.x, row: point.y }
 }

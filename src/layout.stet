@@ -2,10 +2,33 @@
 // on what the driver was shown before.
 import ./cover { Cover, Limit }
 import ./demand { Demand, requests_inside }
-import ./grid { Cell, Point, View, is_in_view, is_inside }
+import ./grid { Cell, Point, View, is_in_view, is_inside, is_within }
 
 // A driver's cells, each with its count.
 pub type Picture = Map<Cell, Int>
+
+pub spec fn has_no_overlap(picture: Picture) -> Bool {
+  every point: Point {
+    every a, _ in picture {
+      every b, _ in picture {
+        if is_inside(point, a) and is_inside(point, b) { a == b }
+      }
+    }
+  }
+}
+
+// The cells cover the view without overlapping, each shows part of it, and they're within the
+// limit.
+pub spec fn fits(picture: Picture, view: View, limit: Limit) -> Bool {
+  picture.size <= limit
+    and has_no_overlap(picture)
+    and (every cell, _ in picture { view.overlaps(cell) })
+    and every point: Point {
+      if is_in_view(point, view) {
+        any cell, _ in picture { is_inside(point, cell) }
+      }
+    }
+}
 
 // A cell that's worth splitting. `at` is its position in the cover.
 type Candidate { at: Size, cell: Cell, count: Int, is_oversized: Bool }
@@ -52,23 +75,8 @@ fn choose_cells(demand: Demand, view: View, limit: Limit) -> Cover {
 }
 
 pub fn picture_of(demand: Demand, view: View, limit: Limit) -> Picture {
-  claim result.size <= limit
-
-  // The cells cover the view, and don't overlap.
-  claim every point: Point {
-    if is_in_view(point, view) {
-      any cell, _ in result { is_inside(point, cell) }
-    }
-  }
-
-  claim every point: Point {
-    every a, _ in result {
-      every b, _ in result {
-        if is_inside(point, a) and is_inside(point, b) { a == b }
-      }
-    }
-  }
-
+  claim fits(result, view, limit)
+  claim every cell, _ in result { is_within(cell, view.enclosing_cell()) }
   claim every cell, count in result { count == requests_inside(demand.open_requests, cell) }
 
   Map.of(choose_cells(demand, view, limit).cells, cell => (cell, demand.count(cell)))
