@@ -1,7 +1,7 @@
 // The open requests, and a quadtree of their counts. This is all that connections share.
 import shared_state { SharedState, Table, Tx, Visitor }
 import tasks
-import ./grid { Cell, Point, is_inside, max_level }
+import ./grid { Cell, Point, is_inside, is_within, max_level }
 
 const max_open_requests = 1_000_000
 const cell_changed = tasks.Notify.new()
@@ -13,24 +13,58 @@ pub type RequestId = Text where 1 <= it.size <= 64
 // Is woken whenever a request opens or closes inside the cell.
 pub fn news_of(cell: Cell) -> tasks.Notify { cell_changed.derive(cell.number()) }
 
+// A claim can't ask about `wake_all` itself, so it asks about this.
+fn announce(edit tx: Tx, cell: Cell) { tx.wake_all(news_of(cell)) }
+
+spec fn was_announced(cell: Cell) -> Bool { announce(_, cell) called }
+
 data Tally { count: Int, version: Int }
 
 // The quadtree has a row for each cell that isn't empty, at every level. So a count is one lookup,
 // and an event changes one row at each level.
 type Quadtree { tallies: Table<Cell, Tally> = Table(), last_version: Int = 0 }
+  claim every cell: Cell {
+    if @version(cell) is some(version) { version <= @last_version }
+  }
 
 fn Quadtree.count(self, cell: Cell) -> Int { @tallies.get(cell)?.count else 0 }
 
+fn Quadtree.version(self, cell: Cell) -> Int? { @tallies.get(cell)?.version }
+
+// A cell that's touched gets a version that was never used before, unless it's left empty.
+spec fn Quadtree.has_changed_by(
+  self,
+  earlier: Quadtree,
+  cell: Cell,
+  is_touched: Bool,
+  amount: Int,
+) -> Bool {
+  if is_touched {
+    @count(cell) == earlier.count(cell) + amount
+      and (@version(cell) else @last_version) == @last_version
+  } else {
+    @tallies.get(cell) == earlier.tallies.get(cell)
+  }
+}
+
 fn Quadtree.add(edit self, edit tx: Tx, point: Point, amount: Int) {
+  claim @last_version == old @last_version + 1
   claim every cell: Cell {
-    @count(cell) == (old self).count(cell) + if is_inside(point, cell) { amount } else { 0 }
+    @has_changed_by(old self, cell, is_inside(point, cell), amount)
+  }
+
+  claim every cell: Cell {
+    if is_inside(point, cell) { was_announced(cell) }
   }
 
   @last_version += 1
   for level in 0..max_level + 1 {
     invariant every other: Cell {
-      is_done = other.level < level and is_inside(point, other)
-      @count(other) == (old self).count(other) + if is_done { amount } else { 0 }
+      @has_changed_by(old self, other, other.level < level and is_inside(point, other), amount)
+    }
+
+    invariant every other: Cell {
+      if other.level < level and is_inside(point, other) { was_announced(other) }
     }
 
     cell = point.cell_at(level)
@@ -41,7 +75,7 @@ fn Quadtree.add(edit self, edit tx: Tx, point: Point, amount: Int) {
       @tallies.put(cell, Tally { count, version: @last_version })
     }
 
-    tx.wake_all(news_of(cell))
+    announce(edit tx, cell)
   }
 }
 
@@ -54,6 +88,14 @@ pub type Demand {
 }
   claim every id: RequestId { @requests.get(id) == @open_requests.get(id) }
   claim every cell: Cell { @tree.count(cell) == requests_inside(@open_requests, cell) }
+  claim every pub method { @follows(old self) }
+
+  // Whoever waits on a cell is woken if its version changes.
+  claim every pub method {
+    every cell: Cell {
+      if @version(cell) != (old self).version(cell) { was_announced(cell) }
+    }
+  }
 
 pub spec fn requests_inside(requests: SpecMap<RequestId, Point>, cell: Cell) -> Int {
   requests.entry_list().sum(request => Int(is_inside(request.value, cell)))
@@ -78,7 +120,32 @@ pub fn Demand.count(self, cell: Cell) -> Int {
 }
 
 // While this stays the same, so does every count inside the cell. It's none for an empty cell.
-pub fn Demand.version(self, cell: Cell) -> Int? { @tree.tallies.get(cell)?.version }
+pub fn Demand.version(self, cell: Cell) -> Int? { @tree.version(cell) }
+
+pub spec fn agree_inside(a: Demand, b: Demand, area: Cell) -> Bool {
+  every cell: Cell {
+    if is_within(cell, area) { a.count(cell) == b.count(cell) }
+  }
+}
+
+// What any series of changes keeps true: a cell with an old version hasn't been touched.
+pub spec fn Demand.follows(self, earlier: Demand) -> Bool {
+  earlier.tree.last_version <= @tree.last_version and every area: Cell {
+    if @version(area) is some(version) and version <= earlier.tree.last_version {
+      earlier.version(area) == version and agree_inside(earlier, self, area)
+    }
+  }
+}
+
+pub proof fn follows_is_transitive(first: Demand, second: Demand, third: Demand) {
+  require second.follows(first), third.follows(second)
+  claim third.follows(first)
+}
+
+pub proof fn same_version_means_same_counts(earlier: Demand, later: Demand, area: Cell) {
+  require later.follows(earlier), later.version(area) == earlier.version(area)
+  claim agree_inside(earlier, later, area)
+}
 
 // Opens a request, or moves it if it's already open, so a message that's sent twice does no harm.
 pub fn Demand.open(

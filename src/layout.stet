@@ -76,8 +76,12 @@ fn choose_cells(demand: Demand, view: View, limit: Limit) -> Cover {
 
 pub fn picture_of(demand: Demand, view: View, limit: Limit) -> Picture {
   claim fits(result, view, limit)
-  claim every cell, _ in result { is_within(cell, view.enclosing_cell()) }
   claim every cell, count in result { count == requests_inside(demand.open_requests, cell) }
+
+  // Nothing outside the view's enclosing cell is shown or even read, so a feed only watches that.
+  claim every cell, _ in result { is_within(cell, view.enclosing_cell()) }
+  claim before Demand.count(_, cell) { is_within(cell, view.enclosing_cell()) }
+  claim never uses Demand.version
 
   Map.of(choose_cells(demand, view, limit).cells, cell => (cell, demand.count(cell)))
 }
