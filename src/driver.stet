@@ -7,6 +7,7 @@ import ./cover { Limit, max_limit }
 import ./demand { Shared }
 import ./grid { Cell, View }
 import ./layout { Picture }
+import ./snapshot { Snapshot, Subscription }
 import ./turns { NewViews, Updates }
 import ./wire
 
@@ -22,9 +23,6 @@ pub const options: listener.Options = listener.Options {
   memory_per_connection: 128 * max_limit,
   limits: tasks.Limits { cpu: :per_slice(10s), memory: 16 << 20 },
 }
-
-// The driver chooses the id, and the broker only repeats it.
-data Subscription { id: u64, view: View, limit: Limit }
 
 type Command = subscribe(Subscription) | bad_view(u64) | bad_limit(u64)
 
@@ -56,28 +54,19 @@ fn format_batch(heading: Str, id: u64, batch: [Change]) -> Text {
 
 // A driver's one subscription, and what they've been sent. Only their own task has it, and it holds
 // no queue. So a driver who falls behind skips ahead, and a new view leaves nothing of the old one.
-type Feed {
-  subscription: Subscription,
-  area: Cell,  // Nothing outside this cell affects the picture.
-  held: Picture = Picture(),
-  version: Int? = none,  // The area's version when `held` was worked out.
-  next_update: MonotonicTime,
+type Feed { shown: Snapshot, next_update: MonotonicTime }
+
+fn take_snapshot(subscription: Subscription) -> Snapshot {
+  shared_state.read(Shared, demand => Snapshot(demand, subscription))
 }
 
-fn Feed.is_stale(self) -> Bool {
-  shared_state.read(Shared, demand => demand.version(@area)) != @version
-}
+fn Feed.is_stale(self) -> Bool { shared_state.read(Shared, demand => @shown.is_stale(demand)) }
 
-// Brings `held` up to date, and returns the changes that do the same for the driver.
+// Brings `shown` up to date, and returns the changes that do the same for the driver.
 fn Feed.catch_up(edit self) -> List<Change> {
-  Subscription { view, limit, .. } = @subscription
-  (next, version) = shared_state.read(
-    Shared,
-    demand => (layout.picture_of(demand, view, limit), demand.version(@area)),
-  )
-  batch = changes.between(@held, next)
-  @held = next
-  @version = version
+  next = take_snapshot(@shown.subscription)
+  batch = changes.between(@shown.picture, next.picture)
+  @shown = next
   batch
 }
 
@@ -85,15 +74,16 @@ fn Feed.catch_up(edit self) -> List<Change> {
 fn confirm(
   edit connection: listener.Connection,
   subscription: Subscription,
-  take held: Picture,
+  held: Picture,
 ) -> Feed {
-  area = subscription.view.enclosing_cell()
-  var feed = Feed { subscription, area, held, next_update: Clock.monotonic() }
   connection.flush()
-  batch = turns.wait_for(NewViews, () => feed.catch_up())
+  (batch, shown) = turns.wait_for(NewViews, () => {
+    next = take_snapshot(subscription)
+    (changes.between(held, next.picture), next)
+  })
+
   connection.send(format_batch("confirmed", subscription.id, batch))
-  feed.next_update = Clock.monotonic() + update_interval
-  feed
+  Feed { shown, next_update: Clock.monotonic() + update_interval }
 }
 
 // Sends updates until the driver has sent a whole line, or too much for one.
@@ -103,7 +93,7 @@ fn Feed.follow(edit self, edit connection: listener.Connection) {
       connection.flush()
       batch = turns.wait_for(Updates, () => @catch_up())
       if not batch.is_empty() {
-        connection.send(format_batch("update", @subscription.id, batch))
+        connection.send(format_batch("update", @shown.subscription.id, batch))
       }
 
       // The pause starts after the write, so that even a slow driver's next view gets to be read.
@@ -119,7 +109,7 @@ fn Feed.follow(edit self, edit connection: listener.Connection) {
     _ = if pause > 0s {
       connection.wait_for_more_input_or(no_news, pause, () => false)
     } else {
-      connection.wait_for_more_input_or(demand.news_of(@area), forever, () => @is_stale())
+      connection.wait_for_more_input_or(demand.news_of(@shown.area), forever, () => @is_stale())
     }
   }
 }
@@ -135,8 +125,7 @@ pub fn handle_connection(edit connection: listener.Connection) {
     line = connection.read_line(wire.max_line_size)
     match parse_command(line) else return connection.send("error bad-command\n") {
       :subscribe(subscription) => {
-        held = feed.take()?.held else Picture()
-        feed = confirm(edit connection, subscription, held)
+        feed = confirm(edit connection, subscription, feed?.shown.picture else Picture())
         connection.idle_timeout = forever  // A driver may only listen from now on.
       }
       :bad_view(id) => connection.send("refused {id} bad-view\n")

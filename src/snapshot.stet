@@ -1,0 +1,52 @@
+// A subscription's picture at one moment, with what it takes to tell when that's out of date.
+import ./cover { Limit }
+import ./demand { Demand, agree_inside, requests_inside, same_version_means_same_counts }
+import ./grid { Cell, View, is_within }
+import ./layout { Picture, fits }
+
+// The driver chooses the id, and the broker only repeats it.
+pub data Subscription { id: u64, view: View, limit: Limit }
+
+pub type Snapshot {
+  pub readonly subscription: Subscription,
+  pub readonly picture: Picture,
+  pub readonly area: Cell,  // Nothing outside this cell affects the picture.
+  version: Int?,
+  pub readonly source: ProofOnly<Demand>,
+}
+  claim fits(@picture, @subscription.view, @subscription.limit)
+  claim has_counts_of(@picture, @source)
+  claim @area == @subscription.view.enclosing_cell()
+  claim every cell, _ in @picture { is_within(cell, @area) }
+  claim @version == @source.version(@area)
+
+spec fn has_counts_of(picture: Picture, demand: Demand) -> Bool {
+  every cell, count in picture { count == requests_inside(demand.open_requests, cell) }
+}
+
+pub fn Snapshot.new(demand: Demand, subscription: Subscription) -> Snapshot {
+  claim result.subscription == subscription and identical(result.source, demand)
+  claim identical(result.picture, layout.picture_of(demand, subscription.view, subscription.limit))
+
+  area = subscription.view.enclosing_cell()
+  Snapshot {
+    subscription,
+    picture: layout.picture_of(demand, subscription.view, subscription.limit),
+    area,
+    version: demand.version(area),
+    source: proof_only(demand),
+  }
+}
+
+pub fn Snapshot.is_stale(self, demand: Demand) -> Bool {
+  // A driver is never left with a wrong count, however many events there have been since.
+  claim if demand.follows(@source) and not result {
+    has_counts_of(@picture, demand) and agree_inside(@source, demand, @area)
+  } by {
+    same_version_means_same_counts(@source, demand, @area)
+  }
+
+  claim if identical(demand, @source) { not result }
+
+  demand.version(@area) != @version
+}
