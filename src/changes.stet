@@ -85,17 +85,19 @@ fn differences(held: Picture, next: Picture) -> Map<Cell, Change> {
   groups
 }
 
+// Every change is needed and nothing is left out, so a driver who makes them to `held` has `next`.
+pub spec fn is_difference(changes: [Change], held: Picture, next: Picture) -> Bool {
+  (every change in changes { is_needed(change, held, next) })
+    and (every cell, _ in held {
+      next.has(cell) or any change in changes { change.removed.has(cell) }
+    })
+    and every cell, count in next {
+      held.get(cell) == count or any change in changes { change.counts.has((cell, count)) }
+    }
+}
+
 pub fn between(held: Picture, next: Picture) -> List<Change> {
-  claim every change in result { is_needed(change, held, next) }
-
-  // Nothing is left out, so a driver who makes these changes to `held` has `next`.
-  claim every cell, _ in held {
-    next.has(cell) or any change in result { change.removed.has(cell) }
-  }
-
-  claim every cell, count in next {
-    held.get(cell) == count or any change in result { change.counts.has((cell, count)) }
-  }
+  claim is_difference(result, held, next)
 
   var changes = differences(held, next).map((cell, change) => Change {
     ..change,

@@ -1,11 +1,12 @@
 // A connection from a driver, who subscribes to one view at a time.
+import semaphore { Semaphore }
 import shared_state
 import tasks
 import server/listener
-import ./changes { Change }
+import ./batch { Batch, Heading }
 import ./cover { Limit, max_limit }
 import ./demand { Shared }
-import ./grid { Cell, View }
+import ./grid { View }
 import ./layout { Picture }
 import ./snapshot { Snapshot, Subscription }
 import ./turns { NewViews, Updates }
@@ -38,36 +39,37 @@ fn parse_command(line: [u8]) -> Command? {
   })
 }
 
-fn cell_name(cell: Cell) -> Text { "{cell.level}/{cell.column}/{cell.row}" }
-
-fn format_batch(heading: Str, id: u64, batch: [Change]) -> Text {
-  var text = "{heading} {id}\n"
-  for change in batch {
-    text.add(change.kind.name)
-    for cell in change.removed { text.add(" {cell_name(cell)}") }
-    for (cell, count) in change.counts { text.add(" {cell_name(cell)}={count}") }
-    text.add("\n")
-  }
-
-  text + "end\n"
-}
-
 // A driver's one subscription, and what they've been sent. Only their own task has it, and it holds
 // no queue. So a driver who falls behind skips ahead, and a new view leaves nothing of the old one.
 type Feed { shown: Snapshot, next_update: MonotonicTime }
 
-fn take_snapshot(subscription: Subscription) -> Snapshot {
-  shared_state.read(Shared, demand => Snapshot(demand, subscription))
+spec fn was_last_sent(snapshot: Snapshot) -> Bool {
+  last Batch.send(sent) returned _ and identical(sent.next, snapshot)
 }
 
 fn Feed.is_stale(self) -> Bool { shared_state.read(Shared, demand => @shown.is_stale(demand)) }
 
-// Brings `shown` up to date, and returns the changes that do the same for the driver.
-fn Feed.catch_up(edit self) -> List<Change> {
-  next = take_snapshot(@shown.subscription)
-  batch = changes.between(@shown.picture, next.picture)
-  @shown = next
-  batch
+// Waits for a turn. Returns the subscription's snapshot at that time, and the batch that takes a
+// driver there from `held`.
+fn catch_up(
+  line: port Semaphore,
+  heading: Heading,
+  subscription: Subscription,
+  held: Picture,
+) -> (Snapshot, Batch) {
+  claim if succeeds { result.0.subscription == subscription }
+  claim if succeeds { result.1.heading == heading }
+  claim if succeeds { identical(result.1.held, held) }
+  claim if succeeds { identical(result.1.next, result.0) }
+  claim if succeeds {
+    last Snapshot.new returned latest and identical(latest, result.0)
+  }
+
+  turns.wait_for(line, () => {
+    next = shared_state.read(Shared, demand => Snapshot(demand, subscription))
+    batch = Batch(heading, held, next)
+    (next, batch)
+  })
 }
 
 // Starts a feed for a driver who already has `held`.
@@ -76,25 +78,32 @@ fn confirm(
   subscription: Subscription,
   held: Picture,
 ) -> Feed {
-  connection.flush()
-  (batch, shown) = turns.wait_for(NewViews, () => {
-    next = take_snapshot(subscription)
-    (changes.between(held, next.picture), next)
-  })
+  claim if succeeds {
+    was_last_sent(result.shown) and result.shown.subscription == subscription
+  }
 
-  connection.send(format_batch("confirmed", subscription.id, batch))
+  connection.flush()
+  (shown, batch) = catch_up(NewViews, :confirmed, subscription, held)
+  batch.send(edit connection)
   Feed { shown, next_update: Clock.monotonic() + update_interval }
 }
 
 // Sends updates until the driver has sent a whole line, or too much for one.
 fn Feed.follow(edit self, edit connection: listener.Connection) {
+  claim @shown.subscription == old @shown.subscription
+  claim if succeeds {
+    if Batch.send called { was_last_sent(@shown) } else { identical(@shown, old @shown) }
+  }
+
   loop {
+    invariant @shown.subscription == old @shown.subscription
+    invariant if Batch.send called { was_last_sent(@shown) } else { identical(@shown, old @shown) }
+
     if Clock.monotonic() >= @next_update and @is_stale() {
       connection.flush()
-      batch = turns.wait_for(Updates, () => @catch_up())
-      if not batch.is_empty() {
-        connection.send(format_batch("update", @shown.subscription.id, batch))
-      }
+      (next, batch) = catch_up(Updates, :update, @shown.subscription, @shown.picture)
+      @shown = next
+      batch.send(edit connection)
 
       // The pause starts after the write, so that even a slow driver's next view gets to be read.
       connection.flush()
@@ -114,22 +123,73 @@ fn Feed.follow(edit self, edit connection: listener.Connection) {
   }
 }
 
+fn refuse_view(edit connection: listener.Connection, id: u64, reason: Str) {
+  connection.send("refused {id} {reason}\n")
+}
+
+fn refuse_line(edit connection: listener.Connection) { connection.send("error bad-command\n") }
+
 pub fn handle_connection(edit connection: listener.Connection) {
   // Nothing that a driver sends can change the requests.
   claim shared_state.change never called
 
+  // Cells only reach the driver in batches, so the claims below cover all of them.
+  claim never uses listener.Connection.send except [Batch.send, refuse_view, refuse_line]
+
+  // Once a view is confirmed, every update is for that view, until another is confirmed.
+  claim before Batch.send(batch) {
+    if batch.heading is :update {
+      last Batch.send(previous) returned _ and batch.next.subscription == previous.next.subscription
+    }
+  }
+
+  // A view is only confirmed in answer to the driver's latest line.
+  claim before parse_command(line) { last listener.Connection.read_line returned line }
+  claim before Batch.send(batch) {
+    if batch.heading is :confirmed {
+      last parse_command returned some(:subscribe(asked)) and batch.next.subscription == asked
+    }
+  }
+
+  // A valid view is in force before the next line is read.
+  claim before listener.Connection.read_line {
+    if last parse_command returned some(:subscribe(asked)) {
+      last Batch.send(sent) returned _ and sent.next.subscription == asked
+    }
+  }
+
+  // Each batch starts from the cells that the one before it left, and the first from none.
+  claim before Batch.send(batch) {
+    if Batch.send called {
+      last Batch.send(previous) returned _ and identical(batch.held, previous.next.picture)
+    } else {
+      batch.held.is_empty()
+    }
+  }
+
+  // It ends at the latest snapshot.
+  claim before Batch.send(batch) {
+    last Snapshot.new returned latest and identical(batch.next, latest)
+  }
+
   var feed: Feed? = none
   loop {
+    invariant if feed is some(current) {
+      was_last_sent(current.shown)
+    } else {
+      Batch.send never called
+    }
+
     connection.mark_idle()
     if edit feed is some(current) { current.follow(edit connection) }
     line = connection.read_line(wire.max_line_size)
-    match parse_command(line) else return connection.send("error bad-command\n") {
+    match parse_command(line) else return refuse_line(edit connection) {
       :subscribe(subscription) => {
         feed = confirm(edit connection, subscription, feed?.shown.picture else Picture())
         connection.idle_timeout = forever  // A driver may only listen from now on.
       }
-      :bad_view(id) => connection.send("refused {id} bad-view\n")
-      :bad_limit(id) => connection.send("refused {id} bad-limit\n")
+      :bad_view(id) => refuse_view(edit connection, id, "bad-view")
+      :bad_limit(id) => refuse_view(edit connection, id, "bad-limit")
     }
   }
 }

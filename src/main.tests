@@ -215,6 +215,16 @@ test "a confirmed view ends the old one's updates, and a refused one doesn't" {
   })
 }
 
+test "a view that reuses an id is confirmed like any other, and ends the old one's updates" {
+  with_broker(() => {
+    _ = send("ann", "view 1 0 0 16 16 1\n")
+    expect send("ann", "view 1 0 0 16 16 1\n") == "confirmed 1\nend\n"
+    expect send("ann", "view 1 16 0 32 16 1\n") == "confirmed 1\ndrop 20/0/0\nadd 20/1/0=0\nend\n"
+    _ = publish("open a 1 1\n")
+    expect receive("ann") == ""
+  })
+}
+
 test "updates carry on while a driver's next view has only partly arrived" {
   with_broker(() => {
     _ = send("ann", "view 1 0 0 16 16 1\nview 2 0 0")

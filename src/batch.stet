@@ -1,0 +1,59 @@
+// What a driver is sent at one time: the changes from the cells that they hold to a snapshot's.
+import server/listener
+import ./changes { Change }
+import ./grid { Cell }
+import ./layout { Picture }
+import ./snapshot { Snapshot }
+
+pub type Heading = confirmed | update
+
+pub type Batch {
+  pub readonly heading: Heading,
+  id: u64,
+  changes: List<Change>,
+  pub readonly held: ProofOnly<Picture>,
+  pub readonly next: ProofOnly<Snapshot>,
+}
+  claim @id == @next.subscription.id
+  claim changes.is_difference(@changes, @held, @next.picture)
+
+pub fn Batch.new(heading: Heading, held: Picture, next: Snapshot) -> Batch {
+  claim result.heading == heading and identical(result.held, held) and identical(result.next, next)
+
+  Batch {
+    heading,
+    id: next.subscription.id,
+    changes: changes.between(held, next.picture),
+    held: proof_only(held),
+    next: proof_only(next),
+  }
+}
+
+fn cell_name(cell: Cell) -> Text { "{cell.level}/{cell.column}/{cell.row}" }
+
+fn Batch.lines(self) -> Text {
+  var text = "{@heading.name} {@id}\n"
+  for change in @changes {
+    text.add(change.kind.name)
+    for cell in change.removed { text.add(" {cell_name(cell)}") }
+    for (cell, count) in change.counts { text.add(" {cell_name(cell)}={count}") }
+    text.add("\n")
+  }
+
+  text + "end\n"
+}
+
+pub fn Batch.send(self, edit connection: listener.Connection) {
+  claim before listener.Connection.send(_, bytes) {
+    last Batch.lines(self) returned text and bytes == text
+  }
+
+  // It's sent once, unless it's an update that would leave the driver's cells as they are.
+  claim listener.Connection.send.calls.size <= 1
+  claim if succeeds {
+    listener.Connection.send returned _ or (@heading is :update and @held == @next.picture)
+  }
+
+  if @heading is :update and @changes.is_empty() { return }
+  connection.send(@lines())
+}
