@@ -29,6 +29,18 @@ pub spec fn is_within(inner: Cell, outer: Cell) -> Bool {
     and (inner.row + 1) * small <= (outer.row + 1) * large
 }
 
+pub spec fn Cell.corner(self) -> Point {
+  claim is_inside(result, self)
+
+  Point { x: @column << (max_level - @level), y: @row << (max_level - @level) }
+}
+
+// Two cells only overlap if one lies in the other.
+pub proof fn cells_nest(point: Point, a: Cell, b: Cell) {
+  require is_inside(point, a), is_inside(point, b), b.level <= a.level
+  claim is_within(a, b) and (a.level == b.level) == (a == b)
+}
+
 pub fn Point.cell_at(self, level: Level) -> Cell {
   claim result.level == level
 
