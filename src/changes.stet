@@ -2,6 +2,8 @@
 import ./grid { Cell, Point, cells_nest, is_inside, is_within }
 import ./layout { Picture, has_no_overlap }
 
+part change_rules, proofs/changes
+
 // Changes are sent in this order. Those that free cells come before those that take more, so a
 // driver stays within the limit even partway through an update.
 pub type Kind = drop | merge | count | split | add
@@ -46,35 +48,6 @@ fn outermost(cell: Cell, picture: Picture) -> Cell {
   }
 
   outer
-}
-
-// The change removes only cells that have gone, and stores only counts that the driver lacks.
-pub spec fn is_needed(change: Change, held: Picture, next: Picture) -> Bool {
-  (every cell in change.removed { held.has(cell) and not next.has(cell) })
-    and every (cell, count) in change.counts { next.get(cell) == count and held.get(cell) != count }
-}
-
-spec fn Change.stores(self, cell: Cell) -> Bool {
-  any (stored, _) in @counts { stored == cell }
-}
-
-spec fn Change.has_no_repeats(self) -> Bool {
-  @removed.all_distinct(cell => cell) and @counts.all_distinct(stored => stored.0)
-}
-
-spec fn removes(groups: Map<Cell, Change>, key: Cell, cell: Cell) -> Bool {
-  groups.get(key) is some(change) and change.removed.has(cell)
-}
-
-spec fn stores(groups: Map<Cell, Change>, key: Cell, cell: Cell, count: Int) -> Bool {
-  groups.get(key) is some(change) and change.counts.has((cell, count))
-}
-
-// The change has something in it, and only what belongs under this key.
-spec fn is_filed_under(key: Cell, change: Change, held: Picture, next: Picture) -> Bool {
-  change.removed.size + change.counts.size > 0
-    and (every cell in change.removed { outermost(cell, next) == key })
-    and every (cell, _) in change.counts { outermost(cell, held) == key }
 }
 
 // Groups the cells that have gone by the largest cell that each involves.
@@ -148,44 +121,32 @@ fn differences(held: Picture, next: Picture) -> Map<Cell, Change> {
   groups
 }
 
-// Every change is needed and nothing is left out, so a driver who makes them to `held` has `next`.
-pub spec fn is_difference(changes: [Change], held: Picture, next: Picture) -> Bool {
-  (every change in changes { is_needed(change, held, next) })
-    and (every cell, _ in held {
-      next.has(cell) or any change in changes { change.removed.has(cell) }
-    })
-    and every cell, count in next {
-      held.get(cell) == count or any change in changes { change.counts.has((cell, count)) }
-    }
+fn named(key: Cell, take change: Change, held: Picture) -> Change {
+  change.kind = kind_of(held.has(key), not change.removed.is_empty(), not change.counts.is_empty())
+  change
 }
 
-spec fn are_apart(a: Change, b: Change) -> Bool {
-  (every cell in a.removed { not b.removed.has(cell) })
-    and every (cell, _) in a.counts { not b.stores(cell) }
-}
-
-spec fn is_in_order(changes: [Change]) -> Bool {
-  every j in 0..changes.size {
-    every i in 0..j { Int(changes[i].kind) <= Int(changes[j].kind) }
+fn unsorted_changes(held: Picture, next: Picture) -> List<Change> {
+  claim is_difference(result, held, next)
+  claim names_each_cell_once(result)
+  claim if has_no_overlap(held) and has_no_overlap(next) {
+    every change in result { is_well_named(change, held) and makes_room(change, held) }
   }
+
+  groups = differences(held, next)
+  proof groups_are_sound(groups, held, next)
+  groups.map((key, change) => named(key, change, held))
 }
 
 pub fn between(held: Picture, next: Picture) -> List<Change> {
   claim is_difference(result, held, next)
-
-  // No cell is named twice, in one change or in two.
-  claim every change in result { change.has_no_repeats() }
-  claim every i in 0..result.size {
-    every j in 0..result.size { i == j or are_apart(result[i], result[j]) }
+  claim names_each_cell_once(result)
+  claim is_in_order(result)
+  claim if has_no_overlap(held) and has_no_overlap(next) {
+    every change in result { is_well_named(change, held) and makes_room(change, held) }
   }
 
-  claim is_in_order(result)
-
-  var changes = differences(held, next).map((cell, change) => Change {
-    ..change,
-    kind: kind_of(held.has(cell), not change.removed.is_empty(), not change.counts.is_empty()),
-  })
-
+  var changes = unsorted_changes(held, next)
   changes.sort_by_int(change => Int(change.kind))
   changes
 }
