@@ -2,7 +2,7 @@
 import server/listener
 import ./changes { Change }
 import ./grid { Cell }
-import ./layout { Picture }
+import ./layout { Picture, has_no_overlap }
 import ./snapshot { Snapshot }
 
 pub type Heading = confirmed | update
@@ -16,6 +16,8 @@ pub type Batch {
 }
   claim @id == @next.subscription.id
   claim changes.is_difference(@changes, @held, @next.picture)
+  claim changes.names_each_cell_once(@changes) and changes.is_in_order(@changes)
+  claim if has_no_overlap(@held) { changes.is_safe_to_apply(@changes, @held, @next.picture) }
 
 pub fn Batch.new(heading: Heading, held: Picture, next: Snapshot) -> Batch {
   claim result.heading == heading and identical(result.held, held) and identical(result.next, next)

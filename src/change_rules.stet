@@ -31,13 +31,13 @@ spec fn are_apart(a: Change, b: Change) -> Bool {
     and every (cell, _) in a.counts { not b.stores(cell) }
 }
 
-spec fn names_each_cell_once(changes: [Change]) -> Bool {
+pub spec fn names_each_cell_once(changes: [Change]) -> Bool {
   (every change in changes { change.has_no_repeats() }) and every i in 0..changes.size {
     every j in 0..changes.size { i == j or are_apart(changes[i], changes[j]) }
   }
 }
 
-spec fn is_in_order(changes: [Change]) -> Bool {
+pub spec fn is_in_order(changes: [Change]) -> Bool {
   every j in 0..changes.size {
     every i in 0..j { Int(changes[i].kind) <= Int(changes[j].kind) }
   }
@@ -69,4 +69,47 @@ spec fn makes_room(change: Change, held: Picture) -> Bool {
       }
     }
   }
+}
+
+// Whether a driver who had `held` has the cell, once they've made these changes.
+spec fn has_after(changes: [Change], held: Picture, cell: Cell) -> Bool {
+  (any change in changes { change.stores(cell) })
+    or (held.has(cell) and every change in changes { not change.removed.has(cell) })
+}
+
+// How many more cells the change leaves a driver with.
+spec fn Change.growth(self, held: Picture) -> Int {
+  @counts.count(stored => not held.has(stored.0)) - @removed.size
+}
+
+// Partway through the changes, no two of a driver's cells overlap.
+spec fn never_overlaps(changes: [Change], held: Picture) -> Bool {
+  every done in 0..=changes.size {
+    every point: Point {
+      every a: Cell {
+        every b: Cell {
+          if has_after(changes[..done], held, a)
+              and has_after(changes[..done], held, b)
+              and is_inside(point, a)
+              and is_inside(point, b) {
+            a == b
+          }
+        }
+      }
+    }
+  }
+}
+
+// Partway through the changes, a driver has no more than `most` cells.
+spec fn stays_within(changes: [Change], held: Picture, most: Int) -> Bool {
+  every done in 0..=changes.size {
+    held.size + changes[..done].sum(change => change.growth(held)) <= most
+  }
+}
+
+// A driver can make the changes one at a time, and has a sound map after each of them.
+pub spec fn is_safe_to_apply(changes: [Change], held: Picture, next: Picture) -> Bool {
+  (every change in changes { is_well_named(change, held) })
+    and never_overlaps(changes, held)
+    and stays_within(changes, held, max(held.size, next.size))
 }

@@ -63,8 +63,12 @@ fn removals(held: Picture, next: Picture) -> Map<Cell, Change> {
     next.has(cell) or removes(result, outermost(cell, next), cell)
   }
 
+  claim total_growth(result, held) == -missing_from(next, held.keys())
+
   var groups = Map<Cell, Change>()
   for cell, _ in held {
+    invariant total_growth(groups, held)
+      == missing_from(next, _rest.keys()) - missing_from(next, held.keys())
     invariant every _, change in groups { change.counts.is_empty() }
     invariant every _, change in groups { is_needed(change, held, next) }
     invariant every key, change in groups { is_filed_under(key, change, held, next) }
@@ -97,8 +101,13 @@ fn differences(held: Picture, next: Picture) -> Map<Cell, Change> {
     held.get(cell) == count or stores(result, outermost(cell, held), cell, count)
   }
 
+  claim total_growth(result, held)
+    == missing_from(held, next.keys()) - missing_from(next, held.keys())
+
   var groups = removals(held, next)
   for cell, count in next {
+    invariant total_growth(groups, held) + missing_from(held, _rest.keys())
+      == missing_from(held, next.keys()) - missing_from(next, held.keys())
     invariant every _, change in groups { is_needed(change, held, next) }
     invariant every key, change in groups { is_filed_under(key, change, held, next) }
     invariant every _, change in groups {
@@ -115,7 +124,9 @@ fn differences(held: Picture, next: Picture) -> Map<Cell, Change> {
     }
 
     if held.get(cell) == count { continue }
+    spec growth_before = total_growth(groups, held)
     groups.get_or_insert(outermost(cell, held), Change {}).counts.push((cell, count))
+    prove total_growth(groups, held) == growth_before + Int(not held.has(cell))
   }
 
   groups
@@ -133,6 +144,9 @@ fn unsorted_changes(held: Picture, next: Picture) -> List<Change> {
     every change in result { is_well_named(change, held) and makes_room(change, held) }
   }
 
+  claim held.size + result.sum(change => change.growth(held)) <= next.size
+
+  proof shared_cells_count_alike(held, next)
   groups = differences(held, next)
   proof groups_are_sound(groups, held, next)
   groups.map((key, change) => named(key, change, held))
@@ -142,11 +156,10 @@ pub fn between(held: Picture, next: Picture) -> List<Change> {
   claim is_difference(result, held, next)
   claim names_each_cell_once(result)
   claim is_in_order(result)
-  claim if has_no_overlap(held) and has_no_overlap(next) {
-    every change in result { is_well_named(change, held) and makes_room(change, held) }
-  }
+  claim if has_no_overlap(held) and has_no_overlap(next) { is_safe_to_apply(result, held, next) }
 
   var changes = unsorted_changes(held, next)
   changes.sort_by_int(change => Int(change.kind))
+  proof if has_no_overlap(held) and has_no_overlap(next) { sorted_is_safe(changes, held, next) }
   changes
 }

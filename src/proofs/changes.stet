@@ -16,6 +16,14 @@ spec fn is_filed_under(key: Cell, change: Change, held: Picture, next: Picture) 
     and every (cell, _) in change.counts { outermost(cell, held) == key }
 }
 
+spec fn total_growth(groups: Map<Cell, Change>, held: Picture) -> Int {
+  groups.values().sum(change => change.growth(held))
+}
+
+spec fn missing_from(picture: Picture, cells: [Cell]) -> Int {
+  cells.count(cell => not picture.has(cell))
+}
+
 spec fn is_grouping(groups: Map<Cell, Change>, held: Picture, next: Picture) -> Bool {
   (every key, change in groups {
     is_needed(change, held, next)
@@ -145,5 +153,101 @@ proof fn groups_are_sound(groups: Map<Cell, Change>, held: Picture, next: Pictur
       group_is_well_named(groups, key, held, next)
       group_makes_room(groups, key, held, next)
     }
+  }
+}
+
+proof fn overlapping_cells_nest(point: Point, a: Cell, b: Cell) {
+  require is_inside(point, a), is_inside(point, b)
+  claim is_within(a, b) or is_within(b, a)
+
+  if b.level <= a.level { cells_nest(point, a, b) } else { cells_nest(point, b, a) }
+}
+
+proof fn two_cells_are_apart(
+  changes: [Change],
+  held: Picture,
+  next: Picture,
+  point: Point,
+  a: Cell,
+  b: Cell,
+) {
+  require has_no_overlap(held), has_no_overlap(next)
+  require every change in changes { is_needed(change, held, next) and makes_room(change, held) }
+  require has_after(changes, held, a),
+    has_after(changes, held, b),
+    is_inside(point, a),
+    is_inside(point, b)
+  claim a == b
+
+  overlapping_cells_nest(point, a, b)
+}
+
+proof fn room_prevents_overlap(changes: [Change], held: Picture, next: Picture) {
+  require has_no_overlap(held), has_no_overlap(next)
+  require every change in changes { is_needed(change, held, next) and makes_room(change, held) }
+  claim never_overlaps(changes, held)
+  prove every done in 0..=changes.size {
+    every point: Point {
+      every a: Cell {
+        every b: Cell {
+          if has_after(changes[..done], held, a)
+              and has_after(changes[..done], held, b)
+              and is_inside(point, a)
+              and is_inside(point, b) {
+            a == b
+          }
+        }
+      }
+    }
+  } by {
+    two_cells_are_apart(changes[..done], held, next, point, a, b)
+  }
+}
+
+// The number of cells first falls and then rises, so it's highest at one end.
+proof fn order_keeps_size_down(changes: [Change], held: Picture, done: Int) {
+  require is_in_order(changes), every change in changes { is_well_named(change, held) }
+  require 0 <= done <= changes.size
+  claim changes[..done].sum(change => change.growth(held))
+    <= max(0, changes.sum(change => change.growth(held)))
+
+  prove every change in changes {
+    if Int(change.kind) <= Int(Kind.count) {
+      change.growth(held) <= 0
+    } else {
+      change.growth(held) >= 0
+    }
+  }
+
+  if done < changes.size and Int(changes[done].kind) <= Int(Kind.count) {
+    prove every change in changes[..done] { change.growth(held) <= 0 }
+  } else {
+    prove every change in changes[done..] { change.growth(held) >= 0 }
+    prove changes[done..].sum(change => change.growth(held)) >= 0
+  }
+}
+
+proof fn shared_cells_count_alike(held: Picture, next: Picture) {
+  claim held.keys().count(cell => next.has(cell)) <= next.keys().count(cell => held.has(cell))
+
+  pigeonhole(
+    held.keys().filter(cell => next.has(cell)),
+    cell => cell,
+    next.keys().filter(cell => held.has(cell)),
+  )
+}
+
+proof fn sorted_is_safe(changes: [Change], held: Picture, next: Picture) {
+  require has_no_overlap(held), has_no_overlap(next), is_in_order(changes)
+  require every change in changes { is_needed(change, held, next) }
+  require every change in changes { is_well_named(change, held) and makes_room(change, held) }
+  require held.size + changes.sum(change => change.growth(held)) <= next.size
+  claim is_safe_to_apply(changes, held, next)
+
+  room_prevents_overlap(changes, held, next)
+  prove every done in 0..=changes.size {
+    held.size + changes[..done].sum(change => change.growth(held)) <= max(held.size, next.size)
+  } by {
+    order_keeps_size_down(changes, held, done)
   }
 }
