@@ -65,6 +65,9 @@ fn catch_up(
     last Snapshot.new returned latest and identical(latest, result.0)
   }
 
+  // A turn never waits on a socket, so a slow driver can't hold up the others.
+  claim never uses network
+
   turns.wait_for(line, () => {
     next = shared_state.read(Shared, demand => Snapshot(demand, subscription))
     batch = Batch(heading, held, next)

@@ -6,6 +6,7 @@
 import cli
 import codec
 import net
+import shared_state
 import tasks
 import server/config
 import server/listener
@@ -14,6 +15,9 @@ import ./dispatch
 import ./driver
 import ./turns { NewViews, Updates }
 import ./wire
+
+// Nothing but a dispatch connection changes the requests.
+claim never uses shared_state.change except [dispatch.handle_connection]
 
 data Options is cli.Cli {
   drivers: net.Address,   // where drivers connect

@@ -121,6 +121,15 @@ test "the dispatch system may stay quiet" {
   })
 }
 
+test "of two connections' events for one request, the last to arrive wins" {
+  with_broker(() => {
+    _ = sign_in("backup")
+    expect publish("open a 1 1\nopen b 1 1\n") == "ok\nok\n"
+    expect send("backup", "open a 17 1\nclose b\n") == "ok\nok\n"
+    expect send("ann", "view 1 0 0 32 16 2\n") == "confirmed 1\nadd 20/0/0=0\nadd 20/1/0=1\nend\n"
+  })
+}
+
 // ## Views
 
 test "riders on boundaries are each counted once" {
@@ -374,6 +383,59 @@ test "a driver who stops reading holds nobody up, and then skips ahead to a new 
     slow.receive(send("slow", slow.pan(rectangle(0, 0, 64, 64), 10)))
     expect slow.updates < rounds
     expect_settled(slow, riders + List.filled(rounds, (1, 1)))
+  })
+}
+
+// ## Limits on lines and on silence
+
+test "a line may have 256 bytes, however it ends and arrives, and no more" {
+  with_broker(() => {
+    ending = each("\n", "\r\n")
+    event = "open {"x".repeat(64)} 1 1"
+    expect publish(event.pad_end(256) + ending) == "ok\n"
+    expect_hangup("dispatch", event.pad_end(257) + ending, "error bad-command\n")
+
+    id = u64.max_value()
+    view = "view {id} 0 0 16 16 1"
+    expect send("ann", view.pad_end(256) + ending) == "confirmed {id}\nadd 20/0/0=1\nend\n"
+    expect send("ann", view.pad_end(256) + ending.trim_suffix("\n")) == ""
+    _ = sign_in("dispatch")
+    _ = publish("open b 1 1\n")
+    expect receive("ann") == "update {id}\ncount 20/0/0=2\nend\n"
+    expect send("ann", "\n") == "confirmed {id}\nend\n"
+    expect_hangup("ann", view.pad_end(257) + ending, "error bad-command\n")
+  })
+}
+
+fn is_closed(connection: Str) -> Bool { write_bytes(connection, "", 100ms).is_closed() }
+
+test "silence before a first view or sign-in, or partway through a line, is allowed for a minute" {
+  with_broker(() => {
+    connect_to("unsigned", 9000)
+    _ = write_bytes("dispatch", "open a 1", 100ms)
+    _ = write_bytes("stalled", "view 1 0 0 16 16 1\nview 2", 100ms)
+    names: List<Str> = ["dispatch", "stalled", "unsigned", "viewless"]
+    expect not names.any(name => is_closed(name))
+    wait(57s)
+    expect not names.any(name => is_closed(name))
+    wait(5s)
+    expect names.all(name => is_closed(name))
+  })
+}
+
+test "a driver who leaves their updates unread for over a minute is dropped" {
+  with_broker(() => {
+    _ = send("slow", "view 1 0 0 16777216 16777216 4096\n")
+
+    // These riders are far apart, so their cells take far more than the 64 KB that a socket holds.
+    for round in 0..4 {
+      events = List.filled_by(50, i => "open r{i} {i * 300_000} {round * 4_000_000}\n")
+      expect publish(events.join("")) == "ok\n".repeat(50)
+    }
+
+    (pause, is_dropped) = each((50s, false), (70s, true))
+    wait(pause)
+    expect write_bytes("slow", "", 1s).is_closed() == is_dropped
   })
 }
 
