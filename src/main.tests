@@ -2,7 +2,7 @@
 import net
 import tasks
 import server/scenarios {
-  checkpoint, close, connect_to, kill, send_sigterm, start, wait, write_bytes,
+  checkpoint, close, connect_to, kill, send_sigterm, start, wait, write_bytes, write_bytes_until,
 }
 import ./phone { Phone, Rectangle }
 
@@ -461,5 +461,47 @@ test "a shutdown tells idle clients, and doesn't wait for them" {
     expect checkpoint().at - since.at < 1000
     expect_hangup("dispatch", "", "error shutting-down\n")
     expect_hangup("ann", "", "error shutting-down\n")
+  })
+}
+
+test "drivers who are waiting for a turn at a shutdown get whole batches, and then a goodbye" {
+  with_broker(() => {
+    var phones: List<Phone> = [Phone(), Phone(), Phone()]
+    for i in 0..phones.size {
+      phones[i].receive(send("phone-{i}", phones[i].pan(rectangle(0, 0, 8, 8), 4)))
+    }
+
+    since = checkpoint()
+    _ = simulate(
+      only: [],
+      () => tasks.all(
+        () => tasks.each(edit phones, (i, phone) => {
+          var lines = ""
+          for x in 0..20 { lines.add(phone.pan(rectangle(x, 0, 8, 8), 4)) }
+          last_reply = write_bytes_until("phone-{i}", lines, 5s, reply => reply.is_closed())
+          heard = last_reply.bytes().utf8_lossy()
+          expect heard.ends_with("error shutting-down\n")
+          batches = heard.trim_suffix("error shutting-down\n")
+          expect batches.is_empty() or batches.ends_with("end\n")
+          phone.receive(batches)
+        }),
+        send_sigterm,
+      ),
+    )
+
+    expect since.exit_codes() == [0]
+  })
+}
+
+test "a broker that can't listen on one of its ports exits, and doesn't serve the other" {
+  settings: List<Str> = [
+    "--drivers", "127.0.0.1:8090", "--dispatch", "127.0.0.1:8090",
+    "DISPATCH_TOKENS=hq:0123456789abcdef",
+  ]
+  scenarios.run(main, autostart: false, settings: settings, () => {
+    since = checkpoint()
+    start([])
+    wait(10s)
+    expect since.exit_codes() == [1]
   })
 }
