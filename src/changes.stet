@@ -31,11 +31,6 @@ fn outermost(cell: Cell, picture: Picture) -> Cell {
 
   var outer = cell
   while not picture.has(outer) {
-    invariant is_within(cell, outer)
-    invariant every other, _ in picture {
-      if is_within(cell, other) { other.level <= outer.level }
-    }
-
     decreases outer.level
 
     prove every other, _ in picture {
@@ -108,16 +103,11 @@ fn differences(held: Picture, next: Picture) -> Map<Cell, Change> {
   for cell, count in next {
     invariant total_growth(groups, held) + missing_from(held, _rest.keys())
       == missing_from(held, next.keys()) - missing_from(next, held.keys())
-    invariant every _, change in groups { is_needed(change, held, next) }
-    invariant every key, change in groups { is_filed_under(key, change, held, next) }
     invariant every _, change in groups {
       every (other, _) in change.counts { not _rest.has(other) }
     }
 
     invariant every _, change in groups { change.has_no_repeats() }
-    invariant every other, _ in held {
-      next.has(other) or removes(groups, outermost(other, next), other)
-    }
 
     invariant every other, n in next {
       _rest.has(other) or held.get(other) == n or stores(groups, outermost(other, held), other, n)

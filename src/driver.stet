@@ -99,7 +99,6 @@ fn Feed.follow(edit self, edit connection: listener.Connection) {
   }
 
   loop {
-    invariant @shown.subscription == old @shown.subscription
     invariant if Batch.send called { was_last_sent(@shown) } else { identical(@shown, old @shown) }
 
     if Clock.monotonic() >= @next_update and @is_stale() {

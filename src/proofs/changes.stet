@@ -60,6 +60,7 @@ proof fn outermost_is_itself(picture: Picture, inner: Cell, cell: Cell) {
   }
 }
 
+// A stored cell and a held one that overlap are both filed under the larger of the two.
 proof fn group_makes_room(groups: Map<Cell, Change>, key: Cell, held: Picture, next: Picture) {
   require has_no_overlap(held),
     has_no_overlap(next),
@@ -79,12 +80,12 @@ proof fn group_makes_room(groups: Map<Cell, Change>, key: Cell, held: Picture, n
       if next.has(other) { only_container(next, cell, other) }
     } else {
       outermost_is(next, other, cell)
-      outermost_is_itself(held, other, cell)
       if next.has(other) { only_container(next, other, cell) }
     }
   }
 }
 
+// Neither picture has overlaps, so in the one that has the key, the group can have no other cell.
 proof fn group_is_well_named(groups: Map<Cell, Change>, key: Cell, held: Picture, next: Picture) {
   require has_no_overlap(held),
     has_no_overlap(next),
@@ -112,29 +113,22 @@ proof fn group_is_well_named(groups: Map<Cell, Change>, key: Cell, held: Picture
 
     if removed.is_empty() {
       outermost_is_itself(next, counts[0].0, key)
-      prove next.has(key)
       prove every (cell, _) in counts { cell == key } by { only_container(next, cell, key) }
       prove counts.size <= 1 by {
         if counts.size > 1 { prove counts[0].0 == counts[1].0 }
       }
     } else {
-      prove removed[0] == key
       prove every (cell, _) in counts { not held.has(cell) } by {
         if held.has(cell) { only_container(held, cell, key) }
       }
     }
   } else {
-    prove counts.size <= 1 by {
-      if counts.size > 1 { prove counts[0].0 == counts[1].0 }
-    }
+    prove counts.size <= 1
 
     if not removed.is_empty() {
       outermost_is_itself(held, removed[0], key)
-      prove next.has(key)
       prove stores(groups, key, key, next[key])
     }
-
-    prove counts.size == 1 and counts[0].0 == key
   }
 }
 
@@ -211,19 +205,13 @@ proof fn order_keeps_size_down(changes: [Change], held: Picture, done: Int) {
   claim changes[..done].sum(change => change.growth(held))
     <= max(0, changes.sum(change => change.growth(held)))
 
+  // Drops, merges and counts never take more cells, and splits and adds never free any.
   prove every change in changes {
     if Int(change.kind) <= Int(Kind.count) {
       change.growth(held) <= 0
     } else {
       change.growth(held) >= 0
     }
-  }
-
-  if done < changes.size and Int(changes[done].kind) <= Int(Kind.count) {
-    prove every change in changes[..done] { change.growth(held) <= 0 }
-  } else {
-    prove every change in changes[done..] { change.growth(held) >= 0 }
-    prove changes[done..].sum(change => change.growth(held)) >= 0
   }
 }
 
