@@ -209,6 +209,20 @@ test "a request that moves is seen to leave one view and enter another" {
   })
 }
 
+test "a driver is woken at every zoom level" {
+  with_broker(() => {
+    level = each(0..=24)
+    side = 1 << (24 - level)
+    _ = send("ann", "view 1 0 0 {side} {side} 1\n")
+    wait(1s)  // The pause after a batch is over, so only a wake-up can bring the update.
+    _ = publish("open a {side - 1} {side - 1}\n")
+    expect receive("ann") == "update 1\ncount {level}/0/0=1\nend\n"
+    wait(1s)
+    _ = publish("close a\n")
+    expect receive("ann") == "update 1\ncount {level}/0/0=0\nend\n"
+  })
+}
+
 test "a confirmed view ends the old one's updates, and a refused one doesn't" {
   with_broker(() => {
     _ = send("ann", "view 1 0 0 16 16 1\n")
