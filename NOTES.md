@@ -16,6 +16,7 @@
 5. The changes that I'm sent bring my map up to date, and never repeat what I already have.
 6. Once my new view is confirmed, I hear nothing more about the old one.
 7. Only the dispatch system opens and closes requests, and no slow driver holds it or me up.
+8. When the dispatch system is told `ok`, its event has been applied. After an error, it hasn't.
 
 ## Other rules
 - A cell is split first if the whole view would fit in a quarter of it. After that the highest count
@@ -29,5 +30,7 @@
 - A connection is closed after a minute of silence before its first view or sign-in, or partway
   through a line, and after a minute of not reading what's waiting for it. Otherwise it may be quiet.
 - A line has at most 256 bytes, and the dispatch port takes at most 256 connections.
+- A public address gets 30 wrong tokens, and then one every two seconds. Past that, a token under 16
+  bytes gets `error try-later`, even if it's right.
 - When memory is nearly used up, every `open` gets `error full`, even a move. A `close` still works.
 - Events from one connection apply in order. Between connections, the last to arrive wins.
