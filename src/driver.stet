@@ -1,5 +1,4 @@
 // A connection from a driver, who subscribes to one view at a time.
-import semaphore { Semaphore }
 import shared_state
 import tasks
 import server/listener
@@ -9,7 +8,7 @@ import ./demand { Shared }
 import ./grid { View }
 import ./layout { Picture }
 import ./snapshot { Snapshot, Subscription }
-import ./turns { NewViews, Updates }
+import ./turns { Line }
 import ./wire
 
 // Events that come closer together than this share an update. A new view doesn't wait for it.
@@ -52,7 +51,7 @@ fn Feed.is_stale(self) -> Bool { shared_state.read(Shared, demand => @shown.is_s
 // Waits for a turn. Returns the subscription's snapshot at that time, and the batch that takes a
 // driver there from `held`.
 fn catch_up(
-  line: port Semaphore,
+  line: Line,
   heading: Heading,
   subscription: Subscription,
   held: Picture,
@@ -86,7 +85,7 @@ fn confirm(
   }
 
   connection.flush()
-  (shown, batch) = catch_up(NewViews, :confirmed, subscription, held)
+  (shown, batch) = catch_up(:new_views, :confirmed, subscription, held)
   batch.send(edit connection)
   Feed { shown, next_update: Clock.monotonic() + update_interval }
 }
@@ -103,7 +102,7 @@ fn Feed.follow(edit self, edit connection: listener.Connection) {
 
     if Clock.monotonic() >= @next_update and @is_stale() {
       connection.flush()
-      (next, batch) = catch_up(Updates, :update, @shown.subscription, @shown.picture)
+      (next, batch) = catch_up(:updates, :update, @shown.subscription, @shown.picture)
       @shown = next
       batch.send(edit connection)
 

@@ -13,7 +13,7 @@ import server/listener
 import ./demand { Shared }
 import ./dispatch
 import ./driver
-import ./turns { NewViews, Updates }
+import ./turns { Turns }
 import ./wire
 
 // Nothing but a dispatch connection changes the requests.
@@ -53,7 +53,7 @@ fn serve_dispatch(address: net.Address, tokens: config.Tokens) {
 fn main() {
   options = cli.read<Options>("broker")
   tokens = config.tokens_from_env("DISPATCH_TOKENS")
-  with Shared = demand.new(), NewViews = turns.new_line(), Updates = turns.new_line() {
+  with Shared = demand.new(), Turns = turns.new() {
     _ = tasks.all(
       () => serve_drivers(options.drivers),
       () => serve_dispatch(options.dispatch, tokens),

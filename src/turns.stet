@@ -6,18 +6,61 @@ import tasks
 import server/listener
 
 // New views have a line of their own, so that they don't wait behind everyone's updates.
-pub shared port NewViews = Semaphore
-pub shared port Updates = Semaphore
+pub type Line = new_views | updates
 
-pub fn new_line() -> Semaphore { Semaphore.new(1) }
+// A line that's had the core to itself owes the other one no more than this.
+const max_lead = 20ms
+
+const lines_changed = tasks.Notify.new()
+
+pub shared port Turns = Lines { handle, may_go, charge }
+
+// One turn can take a hundred times as long as another, and a driver can ask for any number of
+// views. So while both lines are busy they get equal time, and not equal numbers of turns.
+pub type Lines {
+  new_views: Semaphore,
+  updates: Semaphore,
+  lead: Duration = 0s,  // How much more time new views have had than updates.
+}
+
+pub fn new() -> Lines {
+  Lines { new_views: Semaphore.new(1), updates: Semaphore.new(1) }
+}
+
+pub fn Lines.handle(edit self, line: Line, request: semaphore.Request) -> semaphore.Response {
+  lines_changed.wake_all()
+  match line {
+    :new_views => @new_views.handle(request)
+    :updates => @updates.handle(request)
+  }
+}
+
+pub fn Lines.may_go(self, line: Line) -> Bool {
+  match line {
+    :new_views => @lead <= 0s or @updates.is_idle()
+    :updates => @lead >= 0s or @new_views.is_idle()
+  }
+}
+
+pub fn Lines.charge(edit self, line: Line, time: Duration) {
+  lines_changed.wake_all()
+  @lead = (@lead + if line is :new_views { time } else { -time }).clamp(-max_lead, max_lead)
+}
 
 // `work` shouldn't write to a socket, or a slow driver would hold up the whole line.
-pub fn wait_for<R: Owned>(line: port Semaphore, work: fn() -> R) -> R {
-  semaphore.with_permit(line, () => {
-    _ = tasks.sleep(0s)  // The dispatch system runs between any two turns.
-    if listener.is_draining() { fail listener.EndReason.draining }
-    work()
-  }) catch tasks.CancelReason(_) {
+pub fn wait_for<R: Owned>(line: Line, work: fn() -> R) -> R {
+  semaphore.with_permit_from(
+    request => Turns.handle(line, request),
+    () => {
+      _ = tasks.sleep(0s)  // The dispatch system runs between any two turns.
+      _ = lines_changed.wait_until(forever, () => Turns.may_go(line))
+      if listener.is_draining() { fail listener.EndReason.draining }
+      began = Clock.monotonic()
+      result = work()
+      Turns.charge(line, Clock.monotonic() - began)
+      result
+    },
+  ) catch tasks.CancelReason(_) {
     fail listener.EndReason.draining
   }
 }

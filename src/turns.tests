@@ -9,7 +9,7 @@ CoreClock is Clock {
   fn monotonic_micros(self) -> Int { @micros }
 }
 
-with Clock = CoreClock {}, NewViews = new_line(), Updates = new_line()
+with Clock = CoreClock {}, Turns = new()
 
 type Micros = Int where 200 <= it <= 5000
 type Crowd = List<Micros> where 2 <= it.size <= 5
@@ -17,7 +17,7 @@ type Crowd = List<Micros> where 2 <= it.size <= 5
 const total_micros = 300_000
 
 // Each driver asks for one turn after another. Returns how long the line's turns took in all.
-fn time_spent_in(line: port Semaphore, costs: Crowd) -> Int {
+fn time_spent_in(line: Line, costs: Crowd) -> Int {
   tasks
     .map(costs, cost => {
       var spent = 0
@@ -36,6 +36,6 @@ test "two busy lines each get about half of the time, whatever their turns cost"
   listening: Crowd,
 ) {
   (on_views, on_updates) =
-    tasks.all(() => time_spent_in(NewViews, panning), () => time_spent_in(Updates, listening))
+    tasks.all(() => time_spent_in(:new_views, panning), () => time_spent_in(:updates, listening))
   expect min(on_views, on_updates) >= total_micros * 45 / 100
 }
