@@ -35,6 +35,14 @@ fn expect_total(total: Int) {
   expect_line(edit driver, "add 0/0/0={total}")
 }
 
+fn expect_largest_view() {
+  socket = connect(broker.drivers_port())
+  var driver = listener.wrap_outgoing(socket.id(), 60s)
+  driver.send("view 1 0 0 16777216 16777216 4096\n")
+  expect_line(edit driver, "confirmed 1")
+  while read_line(edit driver) != "end" {}
+}
+
 fn expect_reply(edit dispatch: Connection, event: Str, reply: Str) {
   dispatch.send("{event}\n")
   expect_line(edit dispatch, reply)
@@ -45,6 +53,7 @@ fn check_full_broker() {
   var dispatch = broker.sign_in(socket)
   opened = fill(edit dispatch)
   expect_total(opened.size)
+  expect_largest_view()
   expect_reply(edit dispatch, "open {opened[0]} 1 1", "error full")
   expect_reply(edit dispatch, "close nobody", "ok")
 
