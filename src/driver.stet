@@ -78,7 +78,7 @@ fn catch_up(
 fn confirm(
   edit connection: listener.Connection,
   subscription: Subscription,
-  held: Picture,
+  take held: Picture,
 ) -> Feed {
   claim if succeeds {
     was_last_sent(result.shown) and result.shown.subscription == subscription
@@ -86,6 +86,7 @@ fn confirm(
 
   connection.flush()
   (shown, batch) = catch_up(:new_views, :confirmed, subscription, held)
+  _ = take held  // The write may wait for a slow driver, who shouldn't hold two pictures meanwhile.
   batch.send(edit connection)
   Feed { shown, next_update: Clock.monotonic() + update_interval }
 }
@@ -186,7 +187,8 @@ pub fn handle_connection(edit connection: listener.Connection) {
     line = connection.read_line(wire.max_line_size)
     match parse_command(line) else return refuse_line(edit connection) {
       :subscribe(subscription) => {
-        feed = confirm(edit connection, subscription, feed?.shown.picture else Picture())
+        held = feed.take()?.shown.picture else Picture()
+        feed = confirm(edit connection, subscription, held)
         connection.idle_timeout = forever  // A driver may only listen from now on.
       }
       :bad_view(id) => refuse_view(edit connection, id, "bad-view")
