@@ -400,6 +400,25 @@ test "a driver who stops reading holds nobody up, and then skips ahead to a new 
   })
 }
 
+// Moves the riders to the other half of a large view, which changes most of its cells.
+fn move_riders(riders: Int, round: Int) -> List<(Int, Int)> {
+  points = List.filled_by(riders, i => (origin + 9_999 * i + round, origin + 600_000 * (round % 2)))
+  var events = ""
+  for i, (x, y) in points { events.add("open r{i} {x} {y}\n") }
+  expect publish(events) == "ok\n".repeat(riders)
+  points
+}
+
+test "a driver on a slow link isn't sent a long queue of old counts before their new view" {
+  with_broker(() => {
+    var slow = Phone()
+    slow.receive(send("slow", slow.pan(rectangle(0, 0, 1 << 20, 1 << 20), 100)))
+    for round in 1..=40 { _ = move_riders(2, round) }
+    slow.receive(send("slow", slow.pan(rectangle(0, 0, 64, 64), 10)))
+    expect slow.updates <= 4
+  })
+}
+
 // ## Limits on lines and on silence
 
 test "a line may have 256 bytes, however it ends and arrives, and no more" {
