@@ -419,6 +419,28 @@ test "a driver on a slow link isn't sent a long queue of old counts before their
   })
 }
 
+type Riders = Int where 1 <= it <= 4
+type Rounds = Int where 1 <= it <= 30
+type MediumLimit = Int where 1 <= it <= 120
+
+test "however far a driver falls behind, at most 4 KB and one batch come before the latest counts" (
+  riders: Riders,
+  rounds: Rounds,
+  limit: MediumLimit,
+) {
+  with_broker(() => {
+    var slow = Phone(), points = List<(Int, Int)>()
+    slow.receive(send("slow", slow.pan(rectangle(0, 0, 1 << 20, 1 << 20), limit)))
+    for round in 1..=rounds { points = move_riders(riders, round) }
+
+    heard = receive("slow") + receive("slow")
+    batches = heard.split_text("end\n").filter(batch => not batch.is_empty())
+    expect batches.first_items(max(batches.size - 2, 0)).sum(batch => batch.size) <= 4096
+    slow.receive(heard)
+    expect_settled(slow, points)
+  })
+}
+
 // ## Limits on lines and on silence
 
 test "a line may have 256 bytes, however it ends and arrives, and no more" {
