@@ -2,6 +2,7 @@
 import shared_state
 import tasks
 import server/listener
+import ./backlog { Backlog }
 import ./batch { Batch, Heading }
 import ./cover { Limit, max_limit }
 import ./demand { Shared }
@@ -98,17 +99,20 @@ fn Feed.follow(edit self, edit connection: listener.Connection) {
     if Batch.send called { was_last_sent(@shown) } else { identical(@shown, old @shown) }
   }
 
+  var unread = Backlog()
   loop {
     invariant if Batch.send called { was_last_sent(@shown) } else { identical(@shown, old @shown) }
 
     if Clock.monotonic() >= @next_update and @is_stale() {
       connection.flush()
-      (next, batch) = catch_up(:updates, :update, @shown.subscription, @shown.picture)
-      @shown = next
-      batch.send(edit connection)
+      if unread.is_short(connection.socket, options.write_timeout) {
+        (next, batch) = catch_up(:updates, :update, @shown.subscription, @shown.picture)
+        @shown = next
+        batch.send(edit connection)
+        connection.flush()
+      }
 
       // The pause starts after the write, so that even a slow driver's next view gets to be read.
-      connection.flush()
       @next_update = Clock.monotonic() + update_interval
     }
 
