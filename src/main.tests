@@ -173,6 +173,15 @@ test "a view that's empty or off the map is refused, and so is a bad limit" {
   })
 }
 
+test "a number that's too large for 64 bits is out of range, and the connection carries on" {
+  with_broker(() => {
+    huge = u64.max_value()
+    expect publish("open a {huge} 0\nopen a 1 1\n") == "error off-the-map\nok\n"
+    expect send("ann", "view 1 0 0 1 1 {huge}\n") == "refused 1 bad-limit\n"
+    expect send("ann", "view 2 0 0 {huge} 1 1\n") == "refused 2 bad-view\n"
+  })
+}
+
 test "a line that isn't a view closes the connection" {
   with_broker(() => {
     line = each("", "view 1 0 0 1 1", "view -1 0 0 1 1 1", "view 1 0 0 0 0 x", "x".repeat(300))
