@@ -182,6 +182,25 @@ test "a number that's too large for 64 bits is out of range, and the connection 
   })
 }
 
+type Digits = Int where 8 <= it <= 100
+
+test "a whole number that's out of range is refused for that, whatever its size and place" (
+  first: u8,
+  zeros: Digits,
+) {
+  with_broker(() => {
+    number = "{each("", "-")}{Int(first) + 1}{"0".repeat(zeros)}"
+    expect publish("open a {number} 0\nopen a 0 {number}\n") == "error off-the-map\n".repeat(2)
+    for place in 0..5 {
+      words = List.filled_by(5, i => if i == place { number } else if i < 2 { "0" } else { "1" })
+      reason = if place < 4 { "bad-view" } else { "bad-limit" }
+      expect send("ann", "view 1 {words.join(" ")}\n") == "refused 1 {reason}\n"
+    }
+
+    expect_hangup("dispatch", "open a {number}x 0\n", "error bad-command\n")
+  })
+}
+
 test "a line that isn't a view closes the connection" {
   with_broker(() => {
     line = each("", "view 1 0 0 1 1", "view -1 0 0 1 1 1", "view 1 0 0 0 0 x", "x".repeat(300))
