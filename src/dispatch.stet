@@ -25,7 +25,8 @@ fn point_on_map(x: Int, y: Int) -> Point? {
 
 fn parse_event(line: [u8]) -> Event? {
   match wire.words(line) {
-    ["open", id, x, y] => :open(try RequestId.of(id), point_on_map(try x.to_int(), try y.to_int()))
+    ["open", id, x, y] =>
+      :open(try RequestId.of(id), point_on_map(try wire.number(x), try wire.number(y)))
     ["close", id] => :close(try RequestId.of(id))
     else => none
   }

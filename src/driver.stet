@@ -30,8 +30,13 @@ type Command = subscribe(Subscription) | bad_view(u64) | bad_limit(u64)
 fn parse_command(line: [u8]) -> Command? {
   ["view", id_word, left, top, right, bottom, limit_word] = wire.words(line) else return none
   id = try id_word.to_u64()
-  view = View.on_map(try left.to_int(), try top.to_int(), try right.to_int(), try bottom.to_int())
-  limit = Limit.of(try limit_word.to_int())
+  view = View.on_map(
+    try wire.number(left),
+    try wire.number(top),
+    try wire.number(right),
+    try wire.number(bottom),
+  )
+  limit = Limit.of(try wire.number(limit_word))
   :subscribe(Subscription {
     id,
     view: view else return :bad_view(id),

@@ -7,6 +7,14 @@ pub const max_line_size = 256
 // Returns no words for a line that isn't UTF-8.
 pub fn words(line: [u8]) -> List<Str> { (line.utf8() else return []).words().list() }
 
+// Returns none if the word isn't a whole number. One that doesn't fit in an Int becomes the largest
+// Int, which is outside every range in the protocols, so it's refused for that.
+pub fn number(word: Str) -> Int? {
+  word.parse_int() catch error {
+    return if error is :too_large { Int.max_value() } else { none }
+  }
+}
+
 // Tells a client why the listener is ending its connection.
 pub fn send_goodbye(socket: net.Conn, reason: listener.EndReason) {
   last_line = match reason {
