@@ -20,6 +20,9 @@ pub const options: listener.Options = listener.Options {
 type Event = open(RequestId, Point?) | close(RequestId)
 
 fn point_on_map(x: Int, y: Int) -> Point? {
+  claim (result is not none) == (0 <= x <= 16_777_215 and 0 <= y <= 16_777_215)
+  claim if result is some(point) { point.x == x and point.y == y }
+
   Point { x: try Coordinate.of(x), y: try Coordinate.of(y) }
 }
 
@@ -53,6 +56,7 @@ fn publish(event: Event) -> Str {
   claim before Demand.close(id: id) { event == :close(id) }
 
   // An event is only refused for the reason that the reply gives.
+  claim before Demand.open(capacity: capacity) { capacity == 1_000_000 }
   claim result
     == if event is :open(_, none) {
       "error off-the-map\n"

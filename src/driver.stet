@@ -52,7 +52,13 @@ spec fn was_last_sent(snapshot: Snapshot) -> Bool {
   last Batch.send(sent) returned _ and identical(sent.next, snapshot)
 }
 
-fn Feed.is_stale(self) -> Bool { shared_state.read(Shared, demand => @shown.is_stale(demand)) }
+fn Feed.is_stale(self) -> Bool {
+  claim last Snapshot.is_stale(asked) returned answer
+    and identical(asked, @shown)
+    and result == answer
+
+  shared_state.read(Shared, demand => @shown.is_stale(demand))
+}
 
 // Waits for a turn. Returns the subscription's snapshot at that time, and the batch that takes a
 // driver there from `held`.

@@ -99,6 +99,12 @@ pub spec fn is_in_view(point: Point, view: View) -> Bool {
 
 // Returns none if the rectangle is empty, or isn't all on the map.
 pub fn View.on_map(left: Int, top: Int, right: Int, bottom: Int) -> View? {
+  claim (result is not none)
+    == (0 <= left < right <= 16_777_216 and 0 <= top < bottom <= 16_777_216)
+  claim if result is some(view) {
+    (view.left, view.top, view.right, view.bottom) == (left, top, right, bottom)
+  }
+
   if not (0 <= left < right <= map_size and 0 <= top < bottom <= map_size) { return none }
   View { left, top, right, bottom }
 }
