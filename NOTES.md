@@ -1,8 +1,20 @@
 # Notes
 
 ## Open questions
+- **Should a dispatch sign-in end that client's older connections?** Today it doesn't, so that several
+  publishers can share a token. But an `open` that's delayed on an abandoned connection can land after
+  its resend and its `close`, and that rider is then counted until they're closed again.
+- **Who gives way when memory runs out?** Today the drivers do: requests may take 70% of it, and near
+  that, drivers with large limits are reset with no message. Keeping their room free instead would
+  cut the requests that fit by half or more, even with no driver connected.
+- **Should a pan overtake the driver's waiting update?** Today it doesn't, so in an overload, such as
+  1,000 drivers of 4,096 cells, a pan takes seconds. If it did, it would be at the cost of updates.
+- **How fine should a busy spot get?** Splitting goes on down to single points, and a cell at the
+  view's edge is ranked by all of its riders. So one taxi rank, even just out of view, can take most of
+  a small limit. A smallest useful cell would cap that, but it depends on the coordinates' units.
 - **Who may watch?** The spec has no sign-in for drivers, so anyone who can reach their port may
-  subscribe, and can zoom in on a single rider. Keep that port behind something that knows drivers.
+  subscribe, can zoom in on a single rider, and can take every place. Keep that port behind
+  something that knows drivers.
 - **Should requests survive a restart?** The spec doesn't say. They're kept in memory, and the
   dispatch system, which owns them, publishes them again.
 - **What is a coordinate?** The spec gives no units. The map is a square of whole-numbered points,
@@ -26,7 +38,10 @@
 - The same view, limit and requests always give the same cells, however the driver got there.
 - With a limit below four, a view that crosses a large cell's boundary can get cells far larger than
   itself, up to the whole map.
-- A driver gets at most ten updates a second, and one who reads slowly skips to the latest counts.
+- A driver gets at most ten updates a second, and none while over 4 KB is still on its way to them.
+  So one on a slow link skips to the latest counts.
+- When the broker is busy, new views and updates each get half of the drivers' time. Within each,
+  drivers are served in turn, so a pan waits for one view from each driver who's ahead of it.
 - A connection is closed after a minute of silence before its first view or sign-in, or partway
   through a line, and after a minute of not reading what's waiting for it. Otherwise it may be quiet.
 - A line has at most 256 bytes, and the dispatch port takes at most 256 connections.
