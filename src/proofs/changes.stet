@@ -80,7 +80,6 @@ proof fn group_makes_room(groups: Map<Cell, Change>, key: Cell, held: Picture, n
       if next.has(other) { only_container(next, cell, other) }
     } else {
       outermost_is(next, other, cell)
-      if next.has(other) { only_container(next, other, cell) }
     }
   }
 }
