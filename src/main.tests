@@ -8,14 +8,18 @@ import ./phone { Phone, Rectangle }
 
 with scenarios
 
+// The name `hq` has these two tokens.
 const token = "0123456789abcdef"
+const spare_token = "fedcba9876543210"
 
-// Starts the broker, and signs in on the connection named "dispatch".
-fn with_broker(scenario: fn()) {
-  settings: List<Str> = [
-    "--drivers", "127.0.0.1:8090", "--dispatch", "127.0.0.1:9000",
-    "DISPATCH_TOKENS=hq:0123456789abcdef",
-  ]
+fn branch_token(branch: Int) -> Text { "branch-token-{branch.zero_pad(3)}" }
+
+// Starts the broker, and signs in as `hq` on the connection named "dispatch". Each branch is
+// another name, with one token.
+fn with_broker(branches: Size = 1, scenario: fn()) {
+  others = List.filled_by(branches, i => ",branch{i}:{branch_token(i)}").join("")
+  tokens = "DISPATCH_TOKENS=hq:{token},hq:{spare_token}{others}"
+  settings: List<Str> = ["--drivers", "127.0.0.1:8090", "--dispatch", "127.0.0.1:9000", tokens]
   scenarios.run(main, settings: settings, () => {
     _ = sign_in("dispatch")
     scenario()
@@ -30,9 +34,9 @@ fn send(connection: Str, text: Str) -> Text {
 fn receive(connection: Str) -> Text { send(connection, "") }
 
 // Returns the broker's run id.
-fn sign_in(connection: Str) -> Text {
+fn sign_in(connection: Str, secret: Str = token) -> Text {
   connect_to(connection, 9000)
-  send(connection, "auth {token}\n").strip_prefix("ready ") else panic("the token was refused")
+  send(connection, "auth {secret}\n").strip_prefix("ready ") else panic("the token was refused")
 }
 
 fn publish(events: Str) -> Text { send("dispatch", events) }
@@ -101,15 +105,15 @@ test "someone who keeps guessing is told to try later, and the real token still 
 }
 
 test "the dispatch port takes 256 connections, and another once one has closed" {
-  with_broker(() => {
-    _ = tasks.map_index(255, i => sign_in("hq-{i}"))
+  with_broker(branches: 255, () => {
+    _ = tasks.map_index(255, i => sign_in("branch-{i}", branch_token(i)))
     connect_to("extra", 9000)
     expect_hangup("extra", "auth {token}\n", "error too-many-connections\n")
     expect publish("open a 1 1\n") == "ok\n"
     expect send("ann", "view 1 0 0 16 16 1\n") == "confirmed 1\nadd 20/0/0=1\nend\n"
 
-    close("hq-0")
-    _ = sign_in("extra")
+    close("branch-0")
+    _ = sign_in("extra", branch_token(0))
     expect send("extra", "close a\n") == "ok\n"
   })
 }
@@ -123,10 +127,50 @@ test "the dispatch system may stay quiet" {
 
 test "of two connections' events for one request, the last to arrive wins" {
   with_broker(() => {
-    _ = sign_in("backup")
+    _ = sign_in("backup", branch_token(0))
     expect publish("open a 1 1\nopen b 1 1\n") == "ok\nok\n"
     expect send("backup", "open a 17 1\nclose b\n") == "ok\nok\n"
     expect send("ann", "view 1 0 0 32 16 2\n") == "confirmed 1\nadd 20/0/0=0\nadd 20/1/0=1\nend\n"
+  })
+}
+
+// ## Signing in again
+
+test "a sign-in replaces the name's earlier connection, whose late events change nothing" {
+  with_broker(() => {
+    run = sign_in("first")
+    expect send("first", "open bo 5 5\n") == "ok\n"
+    expect sign_in("second", spare_token) == run
+    expect send("second", "open ann 3 3\nclose ann\n") == "ok\nok\n"
+    expect_hangup("first", each("open ann 3 3\n", ""), "error replaced\n")
+    expect send("ann", "view 1 0 0 16 16 1\n") == "confirmed 1\nadd 20/0/0=1\nend\n"
+    expect receive("ann") == ""
+  })
+}
+
+test "another name's sign-in and a failed one replace nothing, and names share the requests" {
+  with_broker(() => {
+    _ = sign_in("east", branch_token(0))
+    connect_to("wrong-token", 9000)
+    expect_hangup("wrong-token", "auth {token}0\n", "error bad-token\n")
+    expect publish("open ann 3 3\nopen bo 5 5\n") == "ok\nok\n"
+    expect send("east", "close ann\n") == "ok\n"
+    expect send("ann", "view 1 0 0 16 16 1\n") == "confirmed 1\nadd 20/0/0=1\nend\n"
+  })
+}
+
+test "a sign-in doesn't wait for a connection that isn't reading, whose waiting events are dropped" {
+  with_broker(() => {
+    // The broker can't get to the last event until most of these replies have been read.
+    events = "open bo 5 5\n" + "open a -1 0\n".repeat(8000) + "open ann 3 3\n"
+    _ = write_bytes("dispatch", events, 0s)
+    wait(1s)
+    _ = sign_in("second")
+    expect send("ann", "view 1 0 0 16 16 1\n") == "confirmed 1\nadd 20/0/0=1\nend\n"
+
+    replies = write_bytes_until("dispatch", "", 5s, reply => reply.is_closed())
+    expect replies.bytes().ends_with("error off-the-map\nerror replaced\n")
+    expect receive("ann") == ""
   })
 }
 
@@ -300,14 +344,14 @@ test "a driver may only listen, but not without a view or halfway through a line
 }
 
 test "a steady stream of events makes ten updates a second" {
-  with_broker(() => {
+  with_broker(branches: 50, () => {
     _ = send("ann", "view 1 0 0 16 16 1\n")
 
     // A scene's write takes 100 ms, so each event has a connection of its own.
-    for i in 0..50 { _ = sign_in("hq-{i}") }
+    for i in 0..50 { _ = sign_in("branch-{i}", branch_token(i)) }
     _ = tasks.map_index(50, i => {
       _ = tasks.sleep(20ms * i)
-      send("hq-{i}", "open r{i} 1 1\n")
+      send("branch-{i}", "open r{i} 1 1\n")
     })
 
     updates = receive("ann")
@@ -387,7 +431,7 @@ fn publish_around(name: Str, y: Int) {
 test "drivers who pan while two dispatchers publish never hear of an abandoned view" {
   with_broker(() => {
     var phones: List<Phone> = [Phone(), Phone()]
-    _ = sign_in("backup")
+    _ = sign_in("backup", branch_token(0))
     _ = simulate(
       only: [],
       () => tasks.all(
