@@ -174,6 +174,76 @@ test "a sign-in doesn't wait for a connection that isn't reading, whose waiting 
   })
 }
 
+type Secret = hq | hq_spare | branch | wrong
+type Link = Int where 0 <= it < 4
+
+// A step is a sign-in on a new connection, or an event on one of the last four that signed in.
+type DispatchStep = sign_in(Secret) | open(Link, Rider) | close(Link, Rider)
+type DispatchSession = List<DispatchStep> where it.size <= 20
+
+test "the requests are those that each name's latest connection published" (
+  steps: DispatchSession,
+) {
+  with_broker(() => {
+    var links: List<(Text, Text)> = [("dispatch", "hq")]  // Each is a connection and its name.
+    var riders = Set<Rider>(), hung_up = Set<Text>()
+    for i, step in steps {
+      match step {
+        :sign_in(:wrong) => {
+          connect_to("link-{i}", 9000)
+          expect_hangup("link-{i}", "auth guess\nopen ann 1 1\n", "error bad-token\n")
+        }
+        :sign_in(:branch) => {
+          _ = sign_in("link-{i}", branch_token(0))
+          links.push(("link-{i}", "branch"))
+        }
+        :sign_in(secret) => {
+          _ = sign_in("link-{i}", if secret is :hq { token } else { spare_token })
+          links.push(("link-{i}", "hq"))
+        }
+        :open(link, rider) | :close(link, rider) => {
+          age = link % links.size
+          (connection, name) = links[links.size - 1 - age]
+          event = if step is :open(_, _) { "open {rider} 1 1\n" } else { "close {rider}\n" }
+          if links.last_items(age).all(later => later.1 != name) {
+            expect send(connection, event) == "ok\n"
+            if step is :open(_, _) { riders.add(rider) } else { riders.swap_remove(rider) }
+          } else if hung_up.add(connection) {
+            expect_hangup(connection, event, "error replaced\n")
+          }
+        }
+      }
+    }
+
+    expect send("ann", "view 1 0 0 16 16 1\n") == "confirmed 1\nadd 20/0/0={riders.size}\nend\n"
+  })
+}
+
+// Signs in, publishes without waiting for `ready`, and returns the replies.
+fn race_to_publish(connection: Str, secret: Str) -> Text {
+  connect_to(connection, 9000)
+  replies = send(connection, "auth {secret}\nopen {connection}-1 1 1\n")
+  if replies.ends_with("error replaced\n") { return replies }
+  replies + send(connection, "open {connection}-2 1 1\n")
+}
+
+test "of connections that sign in under one name at once, one is left, and only oks are counted" {
+  with_broker(() => {
+    secrets: List<Str> = [token, spare_token, token]
+    var replies = simulate(
+      only: [],
+      () => tasks.map_index(secrets.size, i => race_to_publish("racer-{i}", secrets[i])),
+    )
+    for i in 0..replies.size {
+      if not replies[i].ends_with("error replaced\n") { replies[i].add(receive("racer-{i}")) }
+    }
+
+    expect replies.count(reply => not reply.ends_with("error replaced\n")) == 1
+    applied = replies.sum(reply => reply.count("ok\n"))
+    expect send("ann", "view 1 0 0 16 16 1\n") == "confirmed 1\nadd 20/0/0={applied}\nend\n"
+  })
+}
+
 // ## Views
 
 test "riders on boundaries are each counted once" {
