@@ -1,9 +1,6 @@
 # Notes
 
 ## Open questions
-- **Should a dispatch sign-in end that client's older connections?** Today it doesn't, so that several
-  publishers can share a token. But an `open` that's delayed on an abandoned connection can land after
-  its resend and its `close`, and that rider is then counted until they're closed again.
 - **Who gives way when memory runs out?** Today the drivers do: requests may take 70% of it, and near
   that, drivers with large limits are reset with no message. Keeping their room free instead would
   cut the requests that fit by half or more, even with no driver connected.
@@ -29,6 +26,7 @@
 6. Once my new view is confirmed, I hear nothing more about the old one.
 7. Only the dispatch system opens and closes requests, and no slow driver holds it or me up.
 8. When the dispatch system is told `ok`, its event has been applied. After an error, it hasn't.
+9. Once my sign-in is answered, nothing from my earlier connections changes the requests.
 
 ## Other rules
 - A cell is split first if the whole view would fit in a quarter of it. After that the highest count
@@ -48,4 +46,6 @@
 - A public address gets 30 wrong tokens, and then one every two seconds. Past that, a token under 16
   bytes gets `error try-later`, even if it's right.
 - When memory is nearly used up, every `open` gets `error full`, even a move. A `close` still works.
-- Events from one connection apply in order. Between connections, the last to arrive wins.
+- Events from one connection apply in order. Between names, the last to arrive wins.
+- A replaced connection that isn't reading keeps its place on the dispatch port until it reads its
+  last replies, or until its minute is up.

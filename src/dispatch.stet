@@ -6,6 +6,7 @@ import server/config
 import server/listener
 import ./demand { Demand, RequestId, Shared }
 import ./grid { Coordinate, Point }
+import ./sign_ins { SignIn, SignIns }
 import ./wire
 
 pub const options: listener.Options = listener.Options {
@@ -46,7 +47,8 @@ spec fn was_applied(event: Event) -> Bool {
   }
 }
 
-// Returns the reply.
+// Returns the reply. It mustn't wait, or a later sign-in could be answered before the event is
+// applied.
 fn publish(event: Event) -> Str {
   claim (result == "ok\n") == was_applied(event)
   claim result == "ok\n" or shared_state.change never returned _
@@ -86,22 +88,47 @@ fn publish(event: Event) -> Str {
   "ok\n"
 }
 
-// Reads the first line. Returns the reply that refuses it, or none if it has a valid token.
-fn check_sign_in(edit connection: listener.Connection, tokens: config.Tokens) -> Str? {
+// The name that a token belongs to, or else the reply that refuses it.
+type Verdict = valid(Text) | refused(Literal)
+
+// Reads the first line.
+fn check_sign_in(edit connection: listener.Connection, tokens: config.Tokens) -> Verdict {
   claim if succeeds {
-    (result is none) == auth_throttle.verify_token_text returned :valid(_)
-      and (result == "error bad-token\n") == auth_throttle.verify_token_text returned :invalid
-      and (result == "error try-later\n") == auth_throttle.verify_token_text returned :try_later
+    (result is :valid(_)) == auth_throttle.verify_token_text returned :valid(_)
+      and (result == :refused("error bad-token\n"))
+        == auth_throttle.verify_token_text returned :invalid
+      and (result == :refused("error try-later\n"))
+        == auth_throttle.verify_token_text returned :try_later
+  }
+
+  claim if succeeds and result is :valid(name) {
+    auth_throttle.verify_token_text returned :valid(name)
   }
 
   connection.mark_idle()
   line = connection.read_line(wire.max_line_size)
-  ["auth", token] = wire.words(line) else return "error bad-command\n"
+  ["auth", token] = wire.words(line) else return :refused("error bad-command\n")
   match auth_throttle.verify_token_text(connection.socket, token, tokens) {
-    :valid(_) => none
-    :invalid => "error bad-token\n"
-    :try_later => "error try-later\n"
+    :valid(name) => :valid(name)
+    :invalid => :refused("error bad-token\n")
+    :try_later => :refused("error try-later\n")
   }
+}
+
+// Returns false if a later sign-in has replaced this one first. `read_line_or` would give way after
+// every line, and so let a driver's turn in for each event.
+fn wait_for_line(edit connection: listener.Connection, sign_in: SignIn) -> Bool {
+  connection.mark_idle()
+  while not wire.has_line(connection) {
+    if not SignIns.is_latest(sign_in) { return false }
+    _ = connection.wait_for_more_input_or(
+      sign_in.news(),
+      forever,
+      () => not SignIns.is_latest(sign_in),
+    )
+  }
+
+  true
 }
 
 // `run_id` differs each time that the broker starts, so that the dispatch system can tell when it
@@ -109,6 +136,26 @@ fn check_sign_in(edit connection: listener.Connection, tokens: config.Tokens) ->
 pub fn handle_connection(edit connection: listener.Connection, tokens: config.Tokens, run_id: Str) {
   // Nothing changes until the client has shown a valid token.
   claim before shared_state.change { auth_throttle.verify_token_text returned :valid(_) }
+
+  // A sign-in needs a valid token of that name, and takes effect before it's answered.
+  claim before SignIns.add(name) { auth_throttle.verify_token_text returned :valid(name) }
+  claim before listener.Connection.send {
+    SignIns.add returned _ or check_sign_in returned :refused(_)
+  }
+
+  // An event is only applied if this was still its name's latest sign-in after the line was read.
+  claim before publish {
+    last SignIns.add returned mine
+      and last SignIns.is_latest(mine) returned true
+      and after listener.Connection.read_line returned _ { SignIns.is_latest(mine) returned true }
+  }
+
+  // A connection is only told that it's been replaced if it has.
+  claim before listener.Connection.send(_, reply) {
+    if reply == "error replaced\n" {
+      last SignIns.add returned mine and last SignIns.is_latest(mine) returned false
+    }
+  }
 
   // Each event is the one on the latest line, and `ok` is only ever the reply to that event.
   claim before parse_event(line) { last listener.Connection.read_line returned line }
@@ -129,15 +176,21 @@ pub fn handle_connection(edit connection: listener.Connection, tokens: config.To
       or (last publish returned reply and last listener.Connection.send(_, reply) returned _)
   }
 
-  if check_sign_in(edit connection, tokens) is some(refusal) { return connection.send(refusal) }
+  sign_in = match check_sign_in(edit connection, tokens) {
+    :valid(name) => SignIns.add(name)
+    :refused(reply) => return connection.send(reply)
+  }
+
   connection.send("ready {run_id}\n")
   connection.idle_timeout = forever  // A night can be quiet. TCP keepalive drops a dead peer.
-  loop {
-    connection.mark_idle()
+  while wait_for_line(edit connection, sign_in) {
     line = connection.read_line(wire.max_line_size)
+    if not SignIns.is_latest(sign_in) { break }
 
     // A bad line closes the connection, since the client may be speaking some other protocol.
     event = parse_event(line) else return connection.send("error bad-command\n")
     connection.send(publish(event))
   }
+
+  connection.send("error replaced\n")
 }

@@ -128,8 +128,7 @@ fn Feed.follow(edit self, edit connection: listener.Connection) {
     }
 
     connection.mark_idle()
-    input = connection.buffered()
-    if input.has('\n') or input.size > wire.max_line_size + "\r".size { return }
+    if wire.has_line(connection) { return }
 
     pause = @next_update - Clock.monotonic()
     _ = if pause > 0s {

@@ -13,6 +13,7 @@ import server/listener
 import ./demand { Shared }
 import ./dispatch
 import ./driver
+import ./sign_ins { SignIns }
 import ./turns { Turns }
 import ./wire
 
@@ -53,7 +54,7 @@ fn serve_dispatch(address: net.Address, tokens: config.Tokens) {
 fn main() {
   options = cli.read<Options>("broker")
   tokens = config.tokens_from_env("DISPATCH_TOKENS")
-  with Shared = demand.new(), Turns = turns.new() {
+  with Shared = demand.new(), SignIns = sign_ins.new(tokens.names()), Turns = turns.new() {
     _ = tasks.all(
       () => serve_drivers(options.drivers),
       () => serve_dispatch(options.dispatch, tokens),

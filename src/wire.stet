@@ -4,6 +4,13 @@ import server/listener
 
 pub const max_line_size = 256
 
+// Whether a whole line has arrived, or too much for one, so that reading it won't wait for the
+// client.
+pub fn has_line(connection: listener.Connection) -> Bool {
+  input = connection.buffered()
+  input.has('\n') or input.size > max_line_size + "\r".size
+}
+
 // Returns no words for a line that isn't UTF-8.
 pub fn words(line: [u8]) -> List<Str> { (line.utf8() else return []).words().list() }
 
