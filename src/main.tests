@@ -273,6 +273,44 @@ test "zooming in splits a cell, and a lower limit merges it again" {
   })
 }
 
+fn open_at(riders: Size, x: Int, y: Int) {
+  events = List.filled_by(riders, i => "open r{x}-{y}-{i} {x} {y}\n").join("")
+  expect publish(events) == "ok\n".repeat(riders)
+}
+
+// Expects that a batch gives this many counts, and that these are the ones that aren't 0.
+fn expect_cells(batch: Str, total: Int, occupied: List<Str>) {
+  cells = batch.words().filter(word => word.has('='))
+  expect cells.size == total
+  expect cells.filter(cell => not cell.ends_with("=0")).sorted() == occupied
+}
+
+test "a taxi rank doesn't take the cells that other riders need" {
+  with_broker(() => {
+    open_at(60, 3, 3)
+    open_at(5, 700, 700)
+    expect_cells(send("ann", "view 1 0 0 1024 1024 32\n"), 28, ["19/0/0=60", "19/21/21=5"])
+  })
+}
+
+test "a limit's worth of the smallest cells may just span the view, and zooming in shows more" {
+  with_broker(() => {
+    open_at(60, 3, 3)
+    expect_cells(send("ann", "view 1 0 0 1024 1024 16\n"), 13, ["18/0/0=60"])
+    expect send("ann", "view 2 0 0 1024 1024 15\n")
+      == "confirmed 2\nmerge 18/0/0 18/1/0 18/0/1 18/1/1 17/0/0=60\nend\n"
+    expect_cells(send("ann", "view 3 0 0 4 4 16\n"), 7, ["24/3/3=60"])
+  })
+}
+
+test "the view's longer side decides how small a cell may be" {
+  with_broker(() => {
+    _ = publish("open ann 3 3\nopen bo 16 0\n")
+    expect send("ann", "view 1 0 0 32 8 3\n") == "confirmed 1\nadd 20/0/0=1\nadd 20/1/0=1\nend\n"
+    expect send("bo", "view 1 0 0 8 32 3\n") == "confirmed 1\nadd 20/0/0=1\nadd 20/0/1=0\nend\n"
+  })
+}
+
 test "a view that's empty or off the map is refused, and so is a bad limit" {
   with_broker(() => {
     for view in ["0 0 0 1", "0 1 1 0", "-1 0 1 1", "0 -1 1 1", "0 0 16777217 1", "0 0 1 16777217"] {
