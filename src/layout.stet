@@ -18,11 +18,15 @@ pub spec fn has_no_overlap(picture: Picture) -> Bool {
 }
 
 // The cells cover the view without overlapping, each shows part of it, and they're within the
-// limit.
+// limit. None is so small that a limit's worth of them, in a row, would fall short of the view.
 pub spec fn fits(picture: Picture, view: View, limit: Limit) -> Bool {
   picture.size <= limit
     and has_no_overlap(picture)
     and (every cell, _ in picture { view.overlaps(cell) })
+    and (every cell, _ in picture {
+      cell.side() * limit >= view.right - view.left
+        and cell.side() * limit >= view.bottom - view.top
+    })
     and every point: Point {
       if is_in_view(point, view) {
         any cell, _ in picture { is_inside(point, cell) }

@@ -73,6 +73,7 @@ fn model(points: [Point], view: View, limit: Int) -> Text {
   loop {
     wanted = squares
       .filter(s => s.side > 1 and squares.size - 1 + s.parts(view).size <= limit)
+      .filter(s => s.side / 2 * limit >= extent)
       .filter(s => s.side / 2 >= extent or s.riders(points) > 0)
     next = wanted.min_by(s => (s.side / 2 < extent, -s.riders(points), -s.side, s.top, s.left))
       else break
