@@ -6,9 +6,6 @@
   cut the requests that fit by half or more, even with no driver connected.
 - **Should a pan overtake the driver's waiting update?** Today it doesn't, so in an overload, such as
   1,000 drivers of 4,096 cells, a pan takes seconds. If it did, it would be at the cost of updates.
-- **How fine should a busy spot get?** Splitting goes on down to single points, and a cell at the
-  view's edge is ranked by all of its riders. So one taxi rank, even just out of view, can take most of
-  a small limit. A smallest useful cell would cap that, but it depends on the coordinates' units.
 - **Who may watch?** The spec has no sign-in for drivers, so anyone who can reach their port may
   subscribe, can zoom in on a single rider, and can take every place. Keep that port behind
   something that knows drivers.
@@ -27,12 +24,15 @@
 7. Only the dispatch system opens and closes requests, and no slow driver holds it or me up.
 8. When the dispatch system is told `ok`, its event has been applied. After an error, it hasn't.
 9. Once my sign-in is answered, nothing from my earlier connections changes the requests.
+10. None of my cells is so small that my limit's worth of them, in a row, would fall short of my
+    view's longer side.
 
 ## Other rules
 - A cell is split first if the whole view would fit in a quarter of it. After that the highest count
   goes first, then the larger cell, and then the first in reading order.
-- A split that would pass the limit is skipped, and cheaper ones are still tried. An empty cell isn't
-  split, so a driver may have fewer cells than their limit.
+- A cell at the view's edge is ranked by all of its riders, even those out of view.
+- A split that would pass the limit, or make cells too small, is skipped, and others are still tried.
+  An empty cell isn't split. So a driver may have fewer cells than their limit.
 - The same view, limit and requests always give the same cells, however the driver got there.
 - With a limit below four, a view that crosses a large cell's boundary can get cells far larger than
   itself, up to the whole map.

@@ -15,6 +15,7 @@ pub type Cover {
   claim @cells.size <= @limit
   claim every cell in @cells { @view.overlaps(cell) }
   claim every cell in @cells { is_within(cell, @view.enclosing_cell()) }
+  claim every cell in @cells { cell.side() * @limit >= @view.longer_side() }
 
   // No point is in two cells, and every point of the view is in one.
   claim every point: Point {
@@ -32,6 +33,7 @@ pub fn Cover.new(view: View, limit: Limit) -> Cover {
 fn quarters_in_view(cell: Cell, view: View) -> List<Cell> {
   require cell.level < max_level
   claim every quarter in result { view.overlaps(quarter) and is_within(quarter, cell) }
+  claim every quarter in result { quarter.side() == cell.side() / 2 }
   claim every point: Point {
     inside = Int(is_inside(point, cell))
     if is_in_view(point, view) {
@@ -45,14 +47,14 @@ fn quarters_in_view(cell: Cell, view: View) -> List<Cell> {
 }
 
 // Replaces a cell with those of its quarters that are in view. The first of them takes its place,
-// and the others go at the end. Returns false if the cell is a single point, or if there would be
-// too many cells.
+// and the others go at the end. Returns false if the cell is a single point, if a limit's worth of
+// its quarters in a row would fall short of the view, or if there would be too many cells.
 pub fn Cover.try_split(edit self, at: Size) -> Bool {
   require at < @cells.size
   claim @view == old @view and @limit == old @limit
 
   cell = @cells[at]
-  if cell.level == max_level { return false }
+  if cell.level == max_level or cell.side() / 2 * @limit < @view.longer_side() { return false }
   quarters = quarters_in_view(cell, @view)
   if @cells.size - 1 + quarters.size > @limit { return false }
 

@@ -567,10 +567,11 @@ test "a driver who stops reading holds nobody up, and then skips ahead to a new 
     slow.receive(send("slow", slow.pan(view, 100)))
     _ = send("quick", "view 1 0 0 16 16 1\n")
     for round in 1..=rounds {
-      riders = List.filled_by(2, i => (origin + 99_999 * i + round, origin + 600_000 * (round % 2)))
+      riders =
+        List.filled_by(10, i => (origin + 99_999 * i + round, origin + 600_000 * (round % 2)))
       var events = "open corner{round} 1 1\n"
       for i, (x, y) in riders { events.add("open r{i} {x} {y}\n") }
-      expect publish(events) == "ok\n".repeat(3)
+      expect publish(events) == "ok\n".repeat(1 + riders.size)
       expect receive("quick") == "update 1\ncount 20/0/0={round}\nend\n"
     }
 
@@ -582,7 +583,8 @@ test "a driver who stops reading holds nobody up, and then skips ahead to a new 
 
 // Moves the riders to the other half of a large view, which changes most of its cells.
 fn move_riders(riders: Int, round: Int) -> List<(Int, Int)> {
-  points = List.filled_by(riders, i => (origin + 9_999 * i + round, origin + 600_000 * (round % 2)))
+  points =
+    List.filled_by(riders, i => (origin + 99_999 * i + round, origin + 600_000 * (round % 2)))
   var events = ""
   for i, (x, y) in points { events.add("open r{i} {x} {y}\n") }
   expect publish(events) == "ok\n".repeat(riders)
@@ -596,14 +598,14 @@ test "a driver on a slow link isn't sent a long queue of old counts before their
   with_broker(() => {
     var slow = Phone()
     slow.receive(send("slow", slow.pan(rectangle(0, 0, 1 << 20, 1 << 20), 100)))
-    for round in 1..=40 { _ = move_riders(2, round) }
+    for round in 1..=40 { _ = move_riders(10, round) }
     heard = send("slow", slow.pan(rectangle(0, 0, 64, 64), 10))
     slow.receive(heard)
     expect heard.size <= phone_buffer + (10 << 10)  // That's room for four updates.
   })
 }
 
-type Riders = Int where 1 <= it <= 4
+type Riders = Int where 1 <= it <= 10
 type Rounds = Int where 1 <= it <= 40
 type MediumLimit = Int where 1 <= it <= 200
 
