@@ -1,6 +1,7 @@
 // What the scripts share: starting the built broker, and talking to it in lines.
 import exec
 import net
+import random
 import settings
 import server/listener { Connection }
 
@@ -47,4 +48,30 @@ pub fn read_line(edit connection: Connection) -> Text { connection.read_line(1 <
 pub fn expect_line(edit connection: Connection, expected: Str) {
   line = read_line(edit connection)
   if line != expected { panic("expected {expected}, but got {line}") }
+}
+
+pub fn skip_batch(edit driver: Connection) {
+  while read_line(edit driver) != "end" {}
+}
+
+pub const batch_size = 500
+
+// Opens requests all over the map until one is refused, and returns the ids that got `ok`.
+pub fn fill(edit dispatch: Connection) -> List<Text> {
+  var rng = random.new(1), opened = List<Text>(), sent = 0
+  while opened.size == sent {
+    ids = List.filled_by(batch_size, i => "r{sent + i}")
+    dispatch.send(ids.map(id => "open {id} {rng.below(1 << 24)} {rng.below(1 << 24)}\n").join(""))
+    sent += batch_size
+    if sent > 200_000 { panic("the broker never said that it was full") }
+    for id in ids {
+      match read_line(edit dispatch) {
+        "ok" => opened.push(id)
+        "error full" => {}
+        else => panic("{id} got an unknown reply")
+      }
+    }
+  }
+
+  opened
 }

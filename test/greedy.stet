@@ -2,14 +2,10 @@
 // A scene can't show who is held up, since work takes no time there.
 import tasks
 import server/listener { Connection }
-import ./broker { connect, expect_line, read_line }
+import ./broker { connect, expect_line, skip_batch }
 
 const crowd_size = 400
 const largest_view = "view 1 1 1 16777216 16777216 4096\n"
-
-fn skip_batch(edit driver: Connection) {
-  while read_line(edit driver) != "end" {}
-}
 
 fn time_of<E>(work: fn() fails E) -> Duration {
   began = Clock.monotonic()

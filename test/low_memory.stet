@@ -1,31 +1,8 @@
 // Fills the built broker's memory, which a scene can't do. It has to refuse every `open`, count
 // just the requests that it answered with `ok`, and still take every `close`.
 import exec
-import random
 import server/listener { Connection }
-import ./broker { connect, expect_line, read_line }
-
-const batch_size = 500
-
-// Opens requests all over the map until one is refused, and returns the ids that got `ok`.
-fn fill(edit dispatch: Connection) -> List<Text> {
-  var rng = random.new(1), opened = List<Text>(), sent = 0
-  while opened.size == sent {
-    ids = List.filled_by(batch_size, i => "r{sent + i}")
-    dispatch.send(ids.map(id => "open {id} {rng.below(1 << 24)} {rng.below(1 << 24)}\n").join(""))
-    sent += batch_size
-    if sent > 200_000 { panic("the broker never said that it was full") }
-    for id in ids {
-      match read_line(edit dispatch) {
-        "ok" => opened.push(id)
-        "error full" => {}
-        else => panic("{id} got an unknown reply")
-      }
-    }
-  }
-
-  opened
-}
+import ./broker { batch_size, connect, expect_line, fill }
 
 fn expect_total(total: Int) {
   socket = connect(broker.drivers_port())
