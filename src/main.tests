@@ -1,5 +1,6 @@
 // These tests run the real main on a simulated network and clock.
 import net
+import runtime
 import tasks
 import server/scenarios {
   checkpoint, close, connect_to, kill, send_sigterm, start, wait, write_bytes, write_bytes_until,
@@ -625,6 +626,44 @@ test "however far a driver falls behind, at most 4 KB and one batch come before 
       <= phone_buffer + 4096
     slow.receive(heard)
     expect_settled(slow, points)
+  })
+}
+
+// ## When memory is short
+
+test "a view that there's no memory for is refused, after any other reason, and the last stays live" {
+  with_broker(() => {
+    _ = publish("open a 1 1\nopen b 1 1\n")
+    _ = send("ann", "view 1 0 0 16 16 1\n")
+    runtime.simulate_memory_shortage(true)
+    expect send("ann", "view 2 0 0 0 0 4096\nview 3 0 0 8 8 4097\nview 4 0 0 8 8 4096\n")
+      == "refused 2 bad-view\nrefused 3 bad-limit\nrefused 4 full\n"
+
+    // The dispatch system can still sign in, and close requests.
+    _ = sign_in("second")
+    expect send("second", "close a\n") == "ok\n"
+    expect receive("ann") == "update 1\ncount 20/0/0=1\nend\n"
+  })
+}
+
+type AnyLimit = Int where 1 <= it <= 4096
+type Requests = List<(Bool, AnyLimit)> where it.size <= 12
+
+test "a view is only refused as full if memory is short, and it raises the limit past 256" (
+  requests: Requests,
+) {
+  with_broker(() => {
+    var held = 0
+    for id, (is_short, limit) in requests + [(true, 256), (true, 257)] {
+      runtime.simulate_memory_shortage(is_short)
+      reply = send("ann", "view {id} {id} 0 16 16 {limit}\n")
+      if is_short and limit > max(held, 256) {
+        expect reply == "refused {id} full\n"
+      } else {
+        expect reply.starts_with("confirmed {id}\n")
+        held = limit
+      }
+    }
   })
 }
 

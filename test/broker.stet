@@ -75,3 +75,15 @@ pub fn fill(edit dispatch: Connection) -> List<Text> {
 
   opened
 }
+
+// Connects drivers until the broker has no place for another.
+pub fn take_every_place() -> List<net.Conn> {
+  var sockets = List<net.Conn>()
+  loop {
+    socket = connect(drivers_port())
+    var driver = listener.wrap_outgoing(socket.id(), 60s)
+    driver.send("view 0 0 0 0 0 1\n")
+    if read_line(edit driver) == "error too-many-connections" { return sockets }
+    sockets.push(socket)
+  }
+}

@@ -1,27 +1,14 @@
 // Takes every place that the built broker has for a driver, and has all but one of them hold as
 // much memory as they can. While the requests take a quarter of the memory, nobody may be cut off.
 import exec
-import net
 import random
 import tasks
 import server/listener { Connection }
-import ./broker { connect, expect_line, read_line }
+import ./broker { connect, expect_line, read_line, take_every_place }
 
 const megabyte_limits: List<Literal> = ["128", "90", "64", "48", "32"]
 const requests_per_megabyte = 150
 const last_view = 8
-
-// Connects drivers until the broker has no place for another.
-fn take_every_place() -> List<net.Conn> {
-  var sockets = List<net.Conn>()
-  loop {
-    socket = connect(broker.drivers_port())
-    var driver = listener.wrap_outgoing(socket.id(), 60s)
-    driver.send("view 0 0 0 0 0 1\n")
-    if read_line(edit driver) == "error too-many-connections" { return sockets }
-    sockets.push(socket)
-  }
-}
 
 // A driver holds the most while a batch that replaces all of their cells is waiting to be read.
 fn pan_without_reading(edit driver: Connection) {

@@ -1,10 +1,13 @@
 // Asks the built broker for more cells than it has memory for. Each driver has to be served, or
 // else told that it's full, and nobody may be cut off.
 import exec
+import tasks
 import server/listener { Connection }
-import ./broker { connect, expect_line, fill, read_line, skip_batch }
+import ./broker { connect, expect_line, fill, read_line, skip_batch, take_every_place }
 
 const whole_map = "0 0 16777216 16777216"
+const halves: List<Text> = ["0 0 8388608 16777216", "8388608 0 16777216 16777216"]
+const megabyte_limits: List<Literal> = ["16", "20", "32", "48", "64"]
 
 // Returns whether the view was confirmed, and not refused as `full`.
 fn ask(edit driver: Connection, view: Str, limit: Int) -> Bool {
@@ -46,6 +49,53 @@ fn check_crowd_at_full_broker() {
   }
 }
 
+// Returns the largest of a few limits that's confirmed. The view is one point, so it takes almost
+// no memory until the driver pans.
+fn ask_for_most(edit driver: Connection) -> Int {
+  for limit in [4096, 2048, 1024, 512] {
+    if ask(edit driver, "0 0 1 1", limit) { return limit }
+  }
+
+  expect_confirmed(edit driver, "0 0 1 1", 256)
+  256
+}
+
+// Drivers in every place get the most that they can, and then all hold as much memory as that
+// allows.
+fn check_every_place(percent_kept: Int) {
+  dispatch_socket = connect(broker.dispatch_port())
+  var dispatch = broker.sign_in(dispatch_socket)
+  opened = fill(edit dispatch)
+  for ids in opened[opened.size * percent_kept / 100..].chunks(broker.batch_size) {
+    dispatch.send(ids.map(id => "close {id}\n").join(""))
+    for _ in ids { expect_line(edit dispatch, "ok") }
+  }
+
+  sockets = take_every_place()
+  var drivers = sockets.map(socket => listener.wrap_outgoing(socket.id(), 60s))
+  var limits = List<Int>()
+  for edit driver in drivers { limits.push(ask_for_most(edit driver)) }
+
+  pans = 6
+  for i, limit in limits {
+    for pan in 0..pans { drivers[i].send("view 1 {halves[pan % 2]} {limit}\n") }
+  }
+
+  _ = tasks.sleep(20ms * drivers.size)
+  for edit driver in drivers {
+    for _ in 0..pans {
+      expect_line(edit driver, "confirmed 1") catch _ { panic("a driver was cut off in a pan") }
+      skip_batch(edit driver)
+    }
+  }
+}
+
 fn main() {
   broker.run([exec.EnvVar { name: "STET_MEMORY", value: "180M" }], check_crowd_at_full_broker)
+  for size in megabyte_limits {
+    for percent_kept in [100, 60, 30] {
+      limit = exec.EnvVar { name: "STET_MEMORY", value: "{size}M" }
+      broker.run([limit], () => check_every_place(percent_kept))
+    }
+  }
 }
