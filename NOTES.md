@@ -1,18 +1,7 @@
 # Notes
 
 ## Open questions
-- **Who gives way when memory runs out?** Today the drivers do: requests may take 70% of it, and near
-  that, drivers with large limits are reset with no message. Keeping their room free instead would
-  cut the requests that fit by half or more, even with no driver connected.
-- **Should a pan overtake the driver's waiting update?** Today it doesn't, so in an overload, such as
-  1,000 drivers of 4,096 cells, a pan takes seconds. If it did, it would be at the cost of updates.
-- **Who may watch?** The spec has no sign-in for drivers, so anyone who can reach their port may
-  subscribe, can zoom in on a single rider, and can take every place. Keep that port behind
-  something that knows drivers.
-- **Should requests survive a restart?** The spec doesn't say. They're kept in memory, and the
-  dispatch system, which owns them, publishes them again.
-- **What is a coordinate?** The spec gives no units. The map is a square of whole-numbered points,
-  and clients choose the projection.
+None.
 
 ## Rules that always hold
 1. Every point of my view is in one of my cells, and no two of my cells overlap.
@@ -26,6 +15,7 @@
 9. Once my sign-in is answered, nothing from my earlier connections changes the requests.
 10. None of my cells is so small that my limit's worth of them, in a row, would fall short of my
     view's longer side.
+11. When a view of mine is refused, I'm told why, and my last view stays live.
 
 ## Other rules
 - A cell is split first if the whole view would fit in a quarter of it. After that the highest count
@@ -39,13 +29,15 @@
 - A driver gets at most ten updates a second, and none while over 4 KB is still on its way to them.
   So one on a slow link skips to the latest counts.
 - When the broker is busy, new views and updates each get half of the drivers' time. Within each,
-  drivers are served in turn, so a pan waits for one view from each driver who's ahead of it.
-- A connection is closed after a minute of silence before its first view or sign-in, or partway
+  drivers are served in turn, so a pan waits for one view from each driver who's ahead of it. In an
+  overload it may also wait for that driver's own update.
+- A connection is closed after a minute of silence before its first confirmed view or sign-in, or partway
   through a line, and after a minute of not reading what's waiting for it. Otherwise it may be quiet.
 - A line has at most 256 bytes, and the dispatch port takes at most 256 connections.
 - A public address gets 30 wrong tokens, and then one every two seconds. Past that, a token under 16
   bytes gets `error try-later`, even if it's right.
 - When memory is nearly used up, every `open` gets `error full`, even a move. A `close` still works.
+  The drivers' limits play no part in that.
 - Events from one connection apply in order. Between names, the last to arrive wins.
 - A replaced connection that isn't reading keeps its place on the dispatch port until it reads its
   last replies, or until its minute is up.

@@ -2,6 +2,7 @@
 import shared_state
 import tasks
 import server/listener
+import ./allowance { Allowance }
 import ./backlog { Backlog }
 import ./batch { Batch, Heading }
 import ./cover { Limit, max_limit }
@@ -21,7 +22,7 @@ pub const options: listener.Options = listener.Options {
   read_timeout: 60s,
   shutdown_timeout: 4s,
   files_per_connection: 0,
-  memory_per_connection: 128 * max_limit,
+  memory_per_connection: allowance.bytes_per_cell * max_limit,
   limits: tasks.Limits { cpu: :per_slice(10s), memory: 16 << 20 },
 }
 
@@ -167,10 +168,27 @@ pub fn handle_connection(edit connection: listener.Connection) {
     }
   }
 
-  // A valid view is in force before the next line is read.
+  // Before the next line is read, a view is in force, or else the driver has been told why not.
   claim before listener.Connection.read_line {
-    if last parse_command returned some(:subscribe(asked)) {
-      last Batch.send(sent) returned _ and sent.next.subscription == asked
+    if last parse_command returned some(command) {
+      match command {
+        :subscribe(asked) => if last Allowance.try_cover(_, asked.limit) returned false {
+          last refuse_view(_, asked.id, "full") returned _
+        } else {
+          last Batch.send(sent) returned _ and sent.next.subscription == asked
+        }
+        :bad_view(id) => last refuse_view(_, id, "bad-view") returned _
+        :bad_limit(id) => last refuse_view(_, id, "bad-limit") returned _
+      }
+    }
+  }
+
+  // A driver may always pan at the limit that they have, lower it, or ask for up to 64 cells.
+  claim before refuse_view(_, _, reason) {
+    if reason == "full" {
+      last parse_command returned some(:subscribe(asked))
+        and asked.limit > 64
+        and if last Batch.send(sent) returned _ { asked.limit > sent.next.subscription.limit }
     }
   }
 
@@ -188,10 +206,10 @@ pub fn handle_connection(edit connection: listener.Connection) {
     last Snapshot.new returned latest and identical(batch.next, latest)
   }
 
-  var feed: Feed? = none
+  var feed: Feed? = none, room = Allowance()
   loop {
     invariant if feed is some(current) {
-      was_last_sent(current.shown)
+      was_last_sent(current.shown) and room.cells == current.shown.subscription.limit
     } else {
       Batch.send never called
     }
@@ -201,8 +219,14 @@ pub fn handle_connection(edit connection: listener.Connection) {
     line = connection.read_line(wire.max_line_size)
     match parse_command(line) else return refuse_line(edit connection) {
       :subscribe(subscription) => {
+        if not room.try_cover(subscription.limit) {
+          refuse_view(edit connection, subscription.id, "full")
+          continue
+        }
+
         held = feed.take()?.shown.picture else Picture()
         feed = confirm(edit connection, subscription, held)
+        room.trim_to(subscription.limit)   // Until now, the batch may have held the old cells.
         connection.idle_timeout = forever  // A driver may only listen from now on.
       }
       :bad_view(id) => refuse_view(edit connection, id, "bad-view")

@@ -10,6 +10,7 @@ import shared_state
 import tasks
 import server/config
 import server/listener
+import ./allowance { Allowances }
 import ./demand { Shared }
 import ./dispatch
 import ./driver
@@ -54,7 +55,10 @@ fn serve_dispatch(address: net.Address, tokens: config.Tokens) {
 fn main() {
   options = cli.read<Options>("broker")
   tokens = config.tokens_from_env("DISPATCH_TOKENS")
-  with Shared = demand.new(), SignIns = sign_ins.new(tokens.names()), Turns = turns.new() {
+  with Shared = demand.new(),
+      SignIns = sign_ins.new(tokens.names()),
+      Turns = turns.new(),
+      Allowances = allowance.new() {
     _ = tasks.all(
       () => serve_drivers(options.drivers),
       () => serve_dispatch(options.dispatch, tokens),

@@ -649,15 +649,15 @@ test "a view that there's no memory for is refused, after any other reason, and 
 type AnyLimit = Int where 1 <= it <= 4096
 type Requests = List<(Bool, AnyLimit)> where it.size <= 12
 
-test "a view is only refused as full if memory is short, and it raises the limit past 256" (
+test "a view is only refused as full if memory is short, and it raises the limit past 64" (
   requests: Requests,
 ) {
   with_broker(() => {
     var held = 0
-    for id, (is_short, limit) in requests + [(true, 256), (true, 257)] {
+    for id, (is_short, limit) in requests + [(true, 64), (true, 65)] {
       runtime.simulate_memory_shortage(is_short)
       reply = send("ann", "view {id} {id} 0 16 16 {limit}\n")
-      if is_short and limit > max(held, 256) {
+      if is_short and limit > max(held, 64) {
         expect reply == "refused {id} full\n"
       } else {
         expect reply.starts_with("confirmed {id}\n")

@@ -52,12 +52,12 @@ fn check_crowd_at_full_broker() {
 // Returns the largest of a few limits that's confirmed. The view is one point, so it takes almost
 // no memory until the driver pans.
 fn ask_for_most(edit driver: Connection) -> Int {
-  for limit in [4096, 2048, 1024, 512] {
+  for limit in [4096, 2048, 1024, 512, 256, 128] {
     if ask(edit driver, "0 0 1 1", limit) { return limit }
   }
 
-  expect_confirmed(edit driver, "0 0 1 1", 256)
-  256
+  expect_confirmed(edit driver, "0 0 1 1", 64)
+  64
 }
 
 // Drivers in every place get the most that they can, and then all hold as much memory as that
@@ -90,7 +90,31 @@ fn check_every_place(percent_kept: Int) {
   }
 }
 
+// Drivers are refused once their limits add up to too much, even before they hold any cells.
+// They're let in when another lowers their limit, or leaves.
+fn check_room_is_given_back() {
+  dispatch_socket = connect(broker.dispatch_port())
+  var dispatch = broker.sign_in(dispatch_socket)
+  for i in 0..4000 {
+    dispatch.send("open r{i} {i * 1001} {i * 1003}\n")
+    expect_line(edit dispatch, "ok")
+  }
+
+  var sockets = take_every_place()
+  var drivers = sockets.map(socket => listener.wrap_outgoing(socket.id(), 60s))
+  var served = 0
+  while served < drivers.size and ask(edit drivers[served], "0 0 1 1", 4096) { served += 1 }
+  if not 2 <= served < drivers.size { panic("{served} of {drivers.size} drivers were served") }
+
+  expect_confirmed(edit drivers[0], "0 0 1 1", 1)
+  expect_confirmed(edit drivers[served], "0 0 1 1", 4096)
+  _ = sockets.remove(1)
+  _ = tasks.sleep(1s)
+  expect_confirmed(edit drivers[0], "0 0 1 1", 4096)
+}
+
 fn main() {
+  broker.run([exec.EnvVar { name: "STET_MEMORY", value: "16M" }], check_room_is_given_back)
   broker.run([exec.EnvVar { name: "STET_MEMORY", value: "180M" }], check_crowd_at_full_broker)
   for size in megabyte_limits {
     for percent_kept in [100, 60, 30] {
