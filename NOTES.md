@@ -31,13 +31,16 @@ None.
 - When the broker is busy, new views and updates each get half of the drivers' time. Within each,
   drivers are served in turn, so a pan waits for one view from each driver who's ahead of it. In an
   overload it may also wait for that driver's own update.
-- A connection is closed after a minute of silence before its first confirmed view or sign-in, or partway
-  through a line, and after a minute of not reading what's waiting for it. Otherwise it may be quiet.
+- A connection is closed after a minute of silence before its first confirmed view or sign-in, or
+  partway through a line, and after a minute of not reading what's waiting for it. Otherwise it may
+  be quiet.
 - A line has at most 256 bytes, and the dispatch port takes at most 256 connections.
 - A public address gets 30 wrong tokens, and then one every two seconds. Past that, a token under 16
   bytes gets `error try-later`, even if it's right.
 - When memory is nearly used up, every `open` gets `error full`, even a move. A `close` still works.
   The drivers' limits play no part in that.
 - Events from one connection apply in order. Between names, the last to arrive wins.
+- A broker that's full of requests refuses to raise any driver's limit past 64, even if a few
+  such drivers would fit.
 - A replaced connection that isn't reading keeps its place on the dispatch port until it reads its
   last replies, or until its minute is up.
