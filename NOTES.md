@@ -1,7 +1,10 @@
 # Notes
 
 ## Open questions
-None.
+- A name that's in step sends `sync`, falls silent, and then sends `commit`. Is the feed live while
+  that `commit` runs? The ticket says that a name isn't silent then, but also that the batches of the
+  `commit` that made the feed live come before `status live`. So for now a running `commit` keeps a
+  name from falling silent, and only its answer ends a silence that had already begun.
 
 ## Rules that always hold
 1. Every point of my view is in one of my cells, and no two of my cells overlap.
@@ -16,6 +19,10 @@ None.
 10. None of my cells is so small that my limit's worth of them, in a row, would fall short of my
     view's longer side.
 11. When a view of mine is refused, I'm told why, and my last view stays live.
+12. A `commit` closes only my own requests that I haven't opened since `sync`, and when I'm told
+    `removed N`, none of those is left.
+13. I'm told `status live` only while the feed is live, and never while my map still shows what came
+    before the resync that made it so.
 
 ## Other rules
 - A cell is split first if the whole view would fit in a quarter of it. After that the highest count
@@ -31,9 +38,9 @@ None.
 - When the broker is busy, new views and updates each get half of the drivers' time. Within each,
   drivers are served in turn, so a pan waits for one view from each driver who's ahead of it. In an
   overload it may also wait for that driver's own update.
-- A connection is closed after a minute of silence before its first confirmed view or sign-in, or
-  partway through a line, and after a minute of not reading what's waiting for it. Otherwise it may
-  be quiet.
+- A connection is closed after a minute of silence before its first confirmed view, `status` or
+  sign-in, or partway through a line, and after a minute of not reading what's waiting for it.
+  Otherwise it may be quiet.
 - A line has at most 256 bytes, and the dispatch port takes at most 256 connections.
 - A public address gets 30 wrong tokens, and then one every two seconds. Past that, a token under 16
   bytes gets `error try-later`, even if it's right.
@@ -44,3 +51,9 @@ None.
   such drivers would fit.
 - A replaced connection that isn't reading keeps its place on the dispatch port until it reads its
   last replies, or until its minute is up.
+- A `commit` that has begun runs to its end even if dispatch hangs up, but the name is out of step
+  from the hang-up. A shutdown stops it.
+- While drivers are waiting for their turns, a `commit` takes at most half of the broker's time.
+- `status live` waits for the update that has to come before it, and so do the driver's later lines.
+  `status stale` waits for no update, unless the driver is already in line for one.
+- A driver is sent no status that they didn't just ask for while over 4 KB is on its way to them.
