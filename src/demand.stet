@@ -2,6 +2,7 @@
 import shared_state { SharedState, Table, Tx, Visitor }
 import tasks
 import ./grid { Cell, Point, is_inside, is_within, max_level }
+import ./request { Listing, Owner, Request }
 
 const max_open_requests = 1_000_000
 const cell_changed = tasks.Notify.new()
@@ -80,13 +81,13 @@ fn Quadtree.add(edit self, edit tx: Tx, point: Point, amount: Int) {
 }
 
 pub type Demand {
-  requests: Table<RequestId, Point> = Table(),
+  requests: Table<RequestId, Request> = Table(),
   tree: Quadtree = Quadtree {},
 
-  // The same as `requests`, in a form that a claim can count.
+  // The points of `requests`, in a form that a claim can count.
   pub readonly open_requests: ProofOnly<SpecMap<RequestId, Point>> = proof_only(SpecMap()),
 }
-  claim every id: RequestId { @requests.get(id) == @open_requests.get(id) }
+  claim every id: RequestId { @requests.get(id)?.point() == @open_requests.get(id) }
   claim every cell: Cell { @tree.count(cell) == requests_inside(@open_requests, cell) }
   claim every pub method { @follows(old self) }
 
@@ -148,11 +149,13 @@ pub proof fn same_version_means_same_counts(earlier: Demand, later: Demand, area
 }
 
 // Opens a request, or moves it if it's already open, so a message that's sent twice does no harm.
+// Either way it now belongs to `owner`.
 pub fn Demand.open(
   edit self,
   edit tx: Tx,
   id: RequestId,
   point: Point,
+  owner: Owner,
   capacity: Size = max_open_requests,
 ) {
   claim fails == (not old @open_requests.has(id) and old @requests.size() >= capacity)
@@ -160,13 +163,13 @@ pub fn Demand.open(
   claim if fails { @open_requests == old @open_requests }
 
   if @requests.get(id) is some(earlier) {
-    @tree.add(edit tx, earlier, -1)
+    @tree.add(edit tx, earlier.point(), -1)
   } else if @requests.size() >= capacity {
     fail Full {}
   }
 
   @tree.add(edit tx, point, 1)
-  @requests.put(id, point)
+  @requests.put(id, Request(point, owner, @tree.last_version))
   @open_requests = proof_only(@open_requests.with_entry(id, point))
 }
 
@@ -176,8 +179,23 @@ pub fn Demand.close(edit self, edit tx: Tx, id: RequestId) {
   claim fails == not old @open_requests.has(id)
   claim @open_requests == (old @open_requests).without(id)
 
-  point = @requests.get(id) else fail NotOpen {}
+  point = @requests.get(id)?.point() else fail NotOpen {}
   @tree.add(edit tx, point, -1)
   @requests.remove(id)
   @open_requests = proof_only(@open_requests.without(id))
+}
+
+pub fn Demand.begin_listing(self, owner: Owner) -> Listing {
+  Listing { owner, since: @tree.last_version }
+}
+
+// Returns up to `most` of the requests that the listing leaves out. It may look at every request.
+pub fn Demand.find_unlisted(self, listing: Listing, most: Size) -> List<RequestId> {
+  var found = List<RequestId>()
+  _ = @requests.any((id, request) => {
+    if listing.leaves_out(request) { found.push(id) }
+    found.size >= most
+  })
+
+  found
 }

@@ -1,12 +1,12 @@
 test "a full broker refuses a new request, but still moves and closes those that it has" {
   here = Point { x: 1, y: 2 }
   var demand = Demand(), tx = Tx.for_test()
-  demand.open(edit tx, "a", here, capacity: 1)
-  expect demand.open(edit tx, "b", here, capacity: 1) fails Full {}
+  demand.open(edit tx, "a", here, owner: 0, capacity: 1)
+  expect demand.open(edit tx, "b", here, owner: 0, capacity: 1) fails Full {}
 
-  demand.open(edit tx, "a", Point { x: 3, y: 4 }, capacity: 1)
+  demand.open(edit tx, "a", Point { x: 3, y: 4 }, owner: 0, capacity: 1)
   demand.close(edit tx, "a")
-  demand.open(edit tx, "b", here, capacity: 1)
+  demand.open(edit tx, "b", here, owner: 0, capacity: 1)
 }
 
 test "a request is counted where it was last opened, and leaves nothing behind" (
@@ -15,9 +15,9 @@ test "a request is counted where it was last opened, and leaves nothing behind" 
   level: grid.Level,
 ) {
   var demand = Demand(), tx = Tx.for_test()
-  demand.open(edit tx, "a", first)
-  demand.open(edit tx, "b", second)
-  demand.open(edit tx, "a", second)
+  demand.open(edit tx, "a", first, owner: 0)
+  demand.open(edit tx, "b", second, owner: 0)
+  demand.open(edit tx, "a", second, owner: 0)
   expect demand.count(second.cell_at(level)) == 2
   expect demand.tree.tallies.size() == max_level + 1
 
@@ -27,4 +27,23 @@ test "a request is counted where it was last opened, and leaves nothing behind" 
 
   demand.close(edit tx, "b")
   expect demand.tree.tallies.is_empty()
+}
+
+test "a listing leaves out the requests that its name opened last, and not since it began" (
+  point: Point,
+  mine: Owner,
+) {
+  other = if mine == 0 { 1 } else { mine - 1 }
+  var demand = Demand(), tx = Tx.for_test()
+  demand.open(edit tx, "theirs", point, other)
+  demand.open(edit tx, "won", point, other)
+  for id in ["listed", "lost", "won", "ghost"] { demand.open(edit tx, id, point, mine) }
+
+  listing = demand.begin_listing(mine)
+  demand.open(edit tx, "new", point, mine)
+  demand.open(edit tx, "listed", point, mine)
+  demand.open(edit tx, "lost", point, other)
+  expect demand.count(point.cell_at(max_level)) == 6
+  expect demand.find_unlisted(listing, 6).sorted() == ["ghost", "won"]
+  expect demand.find_unlisted(listing, 1).size == 1
 }

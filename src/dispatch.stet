@@ -6,6 +6,7 @@ import server/config
 import server/listener
 import ./demand { Demand, RequestId, Shared }
 import ./grid { Coordinate, Point }
+import ./request { Owner }
 import ./sign_ins { SignIn, SignIns }
 import ./wire
 
@@ -49,7 +50,7 @@ spec fn was_applied(event: Event) -> Bool {
 
 // Returns the reply. It mustn't wait, or a later sign-in could be answered before the event is
 // applied.
-fn publish(event: Event) -> Str {
+fn publish(event: Event, owner: Owner) -> Str {
   claim (result == "ok\n") == was_applied(event)
   claim result == "ok\n" or shared_state.change never returned _
 
@@ -74,7 +75,7 @@ fn publish(event: Event) -> Str {
       if not config.has_memory_for_growth() { return "error full\n" }
       shared_state.change(
         Shared,
-        (demand, tx) => demand.open(edit tx, id, point),
+        (demand, tx) => demand.open(edit tx, id, point, owner),
       ) catch demand.Full(_) {
         return "error full\n"
       }
@@ -189,7 +190,7 @@ pub fn handle_connection(edit connection: listener.Connection, tokens: config.To
 
     // A bad line closes the connection, since the client may be speaking some other protocol.
     event = parse_event(line) else return connection.send("error bad-command\n")
-    connection.send(publish(event))
+    connection.send(publish(event, sign_in.owner))
   }
 
   connection.send("error replaced\n")

@@ -6,7 +6,7 @@ const corner: View = View { left: 0, top: 0, right: 16, bottom: 16 }
 
 fn demand_at(points: [Point]) -> Demand {
   var demand = Demand(), tx = Tx.for_test()
-  for i, point in points { demand.open(edit tx, "r{i}", point) }
+  for i, point in points { demand.open(edit tx, "r{i}", point, owner: 0) }
   demand
 }
 

@@ -1,5 +1,6 @@
 // Which dispatch connection may publish for each name: the one that signed in last.
 import tasks
+import ./request { Owner }
 
 const signed_in = tasks.Notify.new()
 
@@ -8,18 +9,22 @@ const signed_in = tasks.Notify.new()
 pub shared port SignIns = Register { add, is_latest }
 
 // The `number`th sign-in under a name.
-pub type SignIn { pub readonly name: Text, number: Int }
+pub type SignIn { pub readonly name: Text, pub readonly owner: Owner, number: Int }
 
 // Is woken by each later sign-in under the same name.
 pub fn SignIn.news(self) -> tasks.Notify { signed_in.derive_from_text(@name) }
 
-pub type Register { counts: Map<Text, Int> }
+data Row { owner: Owner, count: Int = 0 }
+
+pub type Register { rows: Map<Text, Row> }
 
 // Every name has a row from the start, so that a sign-in takes no memory.
-pub fn new(names: [Text]) -> Register { Register { counts: Map.of(names, name => (name, 0)) } }
+pub fn new(names: [Text]) -> Register {
+  Register { rows: Map.of_pairs(List.filled_by(names.size, i => (names[i], Row { owner: i }))) }
+}
 
 spec fn Register.has_issued(self, sign_in: SignIn) -> Bool {
-  @counts.get(sign_in.name) is some(count) and sign_in.number <= count
+  @rows.get(sign_in.name) is some(row) and sign_in.number <= row.count
 }
 
 pub fn Register.add(edit self, name: Str) -> SignIn {
@@ -33,12 +38,13 @@ pub fn Register.add(edit self, name: Str) -> SignIn {
     }
   }
 
-  sign_in = SignIn { name, number: (@counts.get(name) else 0) + 1 }
-  @counts[name] = sign_in.number
+  edit row = @rows.get(name) else panic("a valid token's name has a row")
+  row.count += 1
+  sign_in = SignIn { name, owner: row.owner, number: row.count }
   sign_in.news().wake_all()
   sign_in
 }
 
 pub fn Register.is_latest(self, sign_in: SignIn) -> Bool {
-  @counts.get(sign_in.name) == sign_in.number
+  @rows.get(sign_in.name)?.count == sign_in.number
 }

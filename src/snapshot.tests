@@ -9,7 +9,7 @@ type SmallLimit = Int where 1 <= it <= 12
 fn apply(edit demand: Demand, event: Event) {
   var tx = Tx.for_test()
   match event {
-    :open(rider, x, y) => demand.open(edit tx, rider.name, Point { x, y })
+    :open(rider, x, y) => demand.open(edit tx, rider.name, Point { x, y }, owner: 0)
     :close(rider) => demand.close(edit tx, rider.name) catch _ {}
   }
 }
