@@ -199,3 +199,13 @@ pub fn Demand.find_unlisted(self, listing: Listing, most: Size) -> List<RequestI
 
   found
 }
+
+pub fn Demand.is_unlisted(self, id: RequestId, listing: Listing) -> Bool {
+  @requests.get(id) is some(request) and listing.leaves_out(request)
+}
+
+// Like `close`, but fails unless the listing leaves the request out.
+pub fn Demand.close_unlisted(edit self, edit tx: Tx, id: RequestId, listing: Listing) {
+  if not @is_unlisted(id, listing) { fail NotOpen {} }
+  @close(edit tx, id)
+}

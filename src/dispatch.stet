@@ -6,7 +6,8 @@ import server/config
 import server/listener
 import ./demand { Demand, RequestId, Shared }
 import ./grid { Coordinate, Point }
-import ./request { Owner }
+import ./request { Listing, Owner }
+import ./resync
 import ./sign_ins { SignIn, SignIns }
 import ./wire
 
@@ -20,6 +21,10 @@ pub const options: listener.Options = listener.Options {
 
 // A point is none if it's off the map.
 type Event = open(RequestId, Point?) | close(RequestId)
+type Command = event(Event) | sync | commit | ping
+
+// How far a connection has got with a resync. A listing is incomplete once an `open` didn't fit.
+type Stage = no_sync | listing(Listing) | incomplete
 
 fn point_on_map(x: Int, y: Int) -> Point? {
   claim (result is not none) == (0 <= x <= 16_777_215 and 0 <= y <= 16_777_215)
@@ -28,11 +33,14 @@ fn point_on_map(x: Int, y: Int) -> Point? {
   Point { x: try Coordinate.of(x), y: try Coordinate.of(y) }
 }
 
-fn parse_event(line: [u8]) -> Event? {
+fn parse_command(line: [u8]) -> Command? {
   match wire.words(line) {
     ["open", id, x, y] =>
-      :open(try RequestId.of(id), point_on_map(try wire.number(x), try wire.number(y)))
-    ["close", id] => :close(try RequestId.of(id))
+      :event(:open(try RequestId.of(id), point_on_map(try wire.number(x), try wire.number(y))))
+    ["close", id] => :event(:close(try RequestId.of(id)))
+    ["sync"] => :sync
+    ["commit"] => :commit
+    ["ping"] => :ping
     else => none
   }
 }
@@ -87,6 +95,36 @@ fn publish(event: Event, owner: Owner) -> Str {
   }
 
   "ok\n"
+}
+
+// Carries out a command, and returns the reply, or none if a later sign-in stopped it.
+fn answer(
+  edit connection: listener.Connection,
+  sign_in: SignIn,
+  edit stage: Stage,
+  command: Command,
+) -> Text? {
+  match command {
+    :event(event) => {
+      reply = publish(event, sign_in.owner)
+      if reply == "error full\n" and stage is :listing(_) { stage = :incomplete }
+      reply
+    }
+    :sync => {
+      stage = :listing(shared_state.read(Shared, demand => demand.begin_listing(sign_in.owner)))
+      "syncing\n"
+    }
+    :commit => match replace(edit stage, :no_sync) {
+      :no_sync => "error no-sync\n"
+      :incomplete => "error incomplete\n"
+      :listing(listing) => {
+        connection.flush()
+        connection.mark_idle()  // So a shutdown that stops the commit still says goodbye.
+        "removed {try resync.commit(sign_in, listing)}\n"
+      }
+    }
+    :ping => "pong\n"
+  }
 }
 
 // The name that a token belongs to, or else the reply that refuses it.
@@ -159,22 +197,22 @@ pub fn handle_connection(edit connection: listener.Connection, tokens: config.To
   }
 
   // Each event is the one on the latest line, and `ok` is only ever the reply to that event.
-  claim before parse_event(line) { last listener.Connection.read_line returned line }
-  claim before publish(event) { last parse_event returned some(event) }
+  claim before parse_command(line) { last listener.Connection.read_line returned line }
+  claim before publish(event) { last parse_command returned some(:event(event)) }
   claim before listener.Connection.send(_, reply) {
     if reply == "ok\n" {
-      last parse_event returned some(event) and last publish(event) returned "ok\n"
+      last parse_command returned some(:event(event)) and last publish(event) returned "ok\n"
     }
   }
 
-  // Each event's reply is sent once, before the next line is read.
+  // Each line's reply is sent once, before the next line is read.
   claim before listener.Connection.read_line {
-    not check_sign_in returned _ or listener.Connection.send.calls.size == 1 + publish.calls.size
+    not check_sign_in returned _ or listener.Connection.send.calls.size == 1 + answer.calls.size
   }
 
   claim before listener.Connection.read_line {
-    not publish called
-      or (last publish returned reply and last listener.Connection.send(_, reply) returned _)
+    not answer called
+      or (last answer returned some(reply) and last listener.Connection.send(_, reply) returned _)
   }
 
   sign_in = match check_sign_in(edit connection, tokens) {
@@ -184,13 +222,15 @@ pub fn handle_connection(edit connection: listener.Connection, tokens: config.To
 
   connection.send("ready {run_id}\n")
   connection.idle_timeout = forever  // A night can be quiet. TCP keepalive drops a dead peer.
+  var stage: Stage = :no_sync
   while wait_for_line(edit connection, sign_in) {
     line = connection.read_line(wire.max_line_size)
     if not SignIns.is_latest(sign_in) { break }
 
     // A bad line closes the connection, since the client may be speaking some other protocol.
-    event = parse_event(line) else return connection.send("error bad-command\n")
-    connection.send(publish(event, sign_in.owner))
+    command = parse_command(line) else return connection.send("error bad-command\n")
+    reply = answer(edit connection, sign_in, edit stage, command) else break
+    connection.send(reply)
   }
 
   connection.send("error replaced\n")

@@ -245,6 +245,81 @@ test "of connections that sign in under one name at once, one is left, and only 
   })
 }
 
+// ## Resyncing
+
+const one_cell = "view 1 0 0 16 16 1\n"
+
+// Asks as a new driver would.
+fn expect_total(total: Int) {
+  expect send("counter", one_cell) == "confirmed 1\nadd 20/0/0={total}\nend\n"
+  close("counter")
+}
+
+fn update_to(count: Int) -> Text { "update 1\ncount 20/0/0={count}\nend\n" }
+
+test "a commit closes what wasn't listed, and live events apply meanwhile" {
+  with_broker(branches: 0, () => {
+    _ = publish("open ann 3 3\nopen bo 5 5\nopen cy 7 7\n")
+    expect send("driver", one_cell) == "confirmed 1\nadd 20/0/0=3\nend\n"
+    expect publish("sync\nopen ann 3 3\n") == "syncing\nok\n"
+    expect receive("driver") == ""
+    expect publish("open di 9 9\n") == "ok\n" and receive("driver") == update_to(4)
+    expect publish("close cy\n") == "ok\n" and receive("driver") == update_to(3)
+    expect publish("commit\n") == "removed 1\n" and receive("driver") == update_to(2)
+    expect publish("commit\nping\n") == "error no-sync\npong\n"
+  })
+}
+
+test "a request belongs to the name that opened it last" {
+  with_broker(() => {
+    _ = sign_in("east", branch_token(0))
+    _ = publish("open ann 3 3\nopen bo 5 5\n")
+    _ = send("east", "open cy 7 7\n")
+    _ = publish("sync\n")
+    _ = send("east", "open bo 6 6\n")
+    expect publish("commit\n") == "removed 1\n"
+    expect_total(2)
+    expect send("east", "sync\ncommit\n") == "syncing\nremoved 2\n"
+    expect_total(0)
+  })
+}
+
+test "a new connection or another sync forgets a listing, and an open off the map lists nothing" {
+  with_broker(branches: 0, () => {
+    _ = publish("open ann 3 3\nopen bo 5 5\nsync\nopen ann 3 3\n")
+    _ = sign_in("second")
+    expect send("second", "commit\n") == "error no-sync\n"
+    expect_total(2)
+    expect send("second", "sync\nopen ann 3 3\nsync\nopen bo 5 5\nopen ann -1 3\ncommit\n")
+      == "syncing\nok\nsyncing\nok\nerror off-the-map\nremoved 1\n"
+    expect_total(1)
+    _ = send("second", "close bo\n")
+    expect_total(0)
+  })
+}
+
+test "a listing that didn't fit closes nothing, and an empty one works when memory is short" {
+  with_broker(() => {
+    _ = publish("open ann 3 3\nopen bo 5 5\n")
+    runtime.simulate_memory_shortage(true)
+    expect publish("sync\nopen ann 3 3\ncommit\ncommit\n")
+      == "syncing\nerror full\nerror incomplete\nerror no-sync\n"
+    expect publish("open ann 3 3\ncommit\n") == "error full\nerror no-sync\n"
+    expect_total(2)
+    expect publish("sync\nopen ann 3 3\nsync\ncommit\n")
+      == "syncing\nerror full\nsyncing\nremoved 2\n"
+    expect_total(0)
+  })
+}
+
+test "extra words after sync, commit or ping close the connection, and no request" {
+  with_broker(() => {
+    _ = publish("open ann 3 3\nsync\n")
+    expect_hangup("dispatch", "{each("sync", "commit", "ping")} 1\ncommit\n", "error bad-command\n")
+    expect_total(1)
+  })
+}
+
 // ## Views
 
 test "riders on boundaries are each counted once" {

@@ -13,7 +13,7 @@ const max_lead = 20ms
 
 const lines_changed = tasks.Notify.new()
 
-pub shared port Turns = Lines { handle, may_go, charge }
+pub shared port Turns = Lines { handle, may_go, charge, is_idle }
 
 // One turn can take a hundred times as long as another, and a driver can ask for any number of
 // views. So while both lines are busy they get equal time, and not equal numbers of turns.
@@ -42,6 +42,8 @@ pub fn Lines.may_go(self, line: Line) -> Bool {
   }
 }
 
+pub fn Lines.is_idle(self) -> Bool { @new_views.is_idle() and @updates.is_idle() }
+
 pub fn Lines.charge(edit self, line: Line, time: Duration) {
   lines_changed.wake_all()
   @lead = (@lead + if line is :new_views { time } else { -time }).clamp(-max_lead, max_lead)
@@ -63,4 +65,12 @@ pub fn wait_for<R: Owned>(line: Line, work: fn() -> R) -> R {
   ) catch tasks.CancelReason(_) {
     fail listener.EndReason.draining
   }
+}
+
+// Call this between the slices of other long work. Every task gets to run, and drivers who are in
+// line get as much time as the last slice took, which may be many turns.
+pub fn give_way(worked: Duration) {
+  _ = tasks.sleep(0s)
+  _ = lines_changed.wait_until(worked, () => Turns.is_idle())
+  if listener.is_draining() { fail listener.EndReason.draining }
 }
