@@ -320,6 +320,120 @@ test "extra words after sync, commit or ping close the connection, and no reques
   })
 }
 
+// A commit takes several slices to close these.
+fn open_ghosts(connection: Str) {
+  events = List.filled_by(600, i => "open ghost{i} 1 1\n").join("")
+  expect send(connection, events) == "ok\n".repeat(600)
+}
+
+test "requests that another name opens during a commit stay, even if they were the committer's" {
+  with_broker(() => {
+    _ = sign_in("east", branch_token(0))
+    open_ghosts("dispatch")
+    (replies, _) = simulate(
+      only: [],
+      () => tasks.all(
+        () => publish("sync\ncommit\n"),
+        () => send("east", "open ghost0 1 1\nopen ghost300 1 1\nopen ghost599 1 1\nopen ann 1 1\n"),
+      ),
+    )
+
+    all_replies = replies + receive("dispatch")
+    expect [597, 598, 599, 600].any(removed => all_replies == "syncing\nremoved {removed}\n")
+    expect_total(4)
+  })
+}
+
+type Name = hq | east
+
+type ResyncStep =
+  | open(Name, Rider)
+  | close(Name, Rider)
+  | open_off_the_map(Name, Rider)
+  | open_when_full(Name, Rider)
+  | sync(Name)
+  | commit(Name)
+  | resync(Name, Rider)
+  | sign_in(Name)
+
+type ResyncSession = List<ResyncStep> where it.size <= 25
+
+// The ticket's rules for resyncing, with a plain set for each listing.
+type Ledger {
+  owners: Map<Rider, Name> = Map(),
+  listings: Map<Name, Set<Rider>> = Map(),
+  incomplete: Set<Name> = Set(),
+}
+
+fn Ledger.forget_listing(edit self, name: Name) {
+  @listings.swap_remove(name)
+  @incomplete.swap_remove(name)
+}
+
+// Takes the step on the broker too, and expects the same reply.
+fn Ledger.play(edit self, step: ResyncStep) {
+  match step {
+    :open(name, rider) => {
+      expect send(name.name, "open {rider} 1 1\n") == "ok\n"
+      @owners[rider] = name
+      if edit @listings.get(name) is some(listed) { listed.add(rider) }
+    }
+    :close(name, rider) => {
+      expect send(name.name, "close {rider}\n") == "ok\n"
+      @owners.swap_remove(rider)
+    }
+    :open_off_the_map(name, rider) => {
+      expect send(name.name, "open {rider} -1 1\n") == "error off-the-map\n"
+    }
+    :open_when_full(name, rider) => {
+      runtime.simulate_memory_shortage(true)
+      expect send(name.name, "open {rider} 1 1\n") == "error full\n"
+      runtime.simulate_memory_shortage(false)
+      @incomplete.add(name)
+    }
+    :sync(name) => {
+      expect send(name.name, "sync\n") == "syncing\n"
+      @forget_listing(name)
+      @listings[name] = Set()
+    }
+    :commit(name) => {
+      expect send(name.name, "commit\n") == @commit(name)
+      @forget_listing(name)
+    }
+    :resync(name, rider) => for part in [ResyncStep.sync(name), :open(name, rider), :commit(name)] {
+      @play(part)
+    }
+    :sign_in(name) => {
+      _ = sign_in(name.name, if name is :hq { token } else { branch_token(0) })
+      @forget_listing(name)
+    }
+  }
+}
+
+fn Ledger.commit(edit self, name: Name) -> Text {
+  listed = @listings.get(name) else return "error no-sync\n"
+  if @incomplete.has(name) { return "error incomplete\n" }
+  size_before = @owners.size
+  @owners.retain((rider, owner) => owner != name or listed.has(rider))
+  "removed {size_before - @owners.size}\n"
+}
+
+test "two names' events and resyncs leave the requests that a plain ledger has" (
+  steps: ResyncSession,
+) {
+  with_broker(() => {
+    var ledger = Ledger {}
+    for name in Name.all { ledger.play(:sign_in(name)) }
+    for step in steps { ledger.play(step) }
+
+    // Each rider is found by whether closing it changes the count.
+    for rider in Rider.all {
+      expect_total(ledger.owners.size)
+      ledger.play(:close(:hq, rider))
+    }
+  })
+}
+
 // ## Views
 
 test "riders on boundaries are each counted once" {

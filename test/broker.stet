@@ -6,13 +6,15 @@ import settings
 import server/listener { Connection }
 
 const token: Literal = "0123456789abcdef"
+pub const east_token: Literal = "fedcba9876543210"
 
 pub fn drivers_port() -> net.Port { settings.port("PORT") else panic("PORT isn't set") }
 
 pub fn dispatch_port() -> net.Port { drivers_port() + 1 }
 
-// Runs `work` while the broker is listening, and then expects it to stop cleanly.
-pub fn run<E>(variables: [exec.EnvVar], work: fn() fails E) {
+// Runs `work` while the broker is listening, and then expects it to stop cleanly. Its names are
+// `hq`, and perhaps `east`.
+pub fn run<E>(variables: [exec.EnvVar], work: fn() fails E, has_east: Bool = false) {
   program = Env.get("PROGRAM") else panic("PROGRAM isn't set")
   command = exec.any_program(program, [
     "--drivers",
@@ -21,7 +23,13 @@ pub fn run<E>(variables: [exec.EnvVar], work: fn() fails E) {
     "127.0.0.1:{dispatch_port()}",
   ])
   var environment = copy variables
-  environment.push(exec.EnvVar { name: "DISPATCH_TOKENS", value: "hq:{token}" })
+  environment.push(
+    if has_east {
+      exec.EnvVar { name: "DISPATCH_TOKENS", value: "hq:{token},east:{east_token}" }
+    } else {
+      exec.EnvVar { name: "DISPATCH_TOKENS", value: "hq:{token}" }
+    }
+  )
   start = exec.Start { output: :pipe, error: :inherit, settings: environment }
   :started(broker) = exec.start(command, start) else panic("the broker didn't start")
   output = Exec.stream(broker, :output) else panic("the broker has no output")
@@ -36,9 +44,9 @@ pub fn run<E>(variables: [exec.EnvVar], work: fn() fails E) {
 
 pub fn connect(port: net.Port) -> net.Conn { net.connect("127.0.0.1", port) }
 
-pub fn sign_in(socket: net.Conn) -> Connection {
+pub fn sign_in(socket: net.Conn, secret: Str = token) -> Connection {
   var dispatch = listener.wrap_outgoing(socket.id(), 60s)
-  dispatch.send("auth {token}\n")
+  dispatch.send("auth {secret}\n")
   if not read_line(edit dispatch).starts_with("ready ") { panic("the token was refused") }
   dispatch
 }
@@ -53,6 +61,21 @@ pub fn expect_line(edit connection: Connection, expected: Str) {
 pub fn skip_batch(edit driver: Connection) {
   while read_line(edit driver) != "end" {}
 }
+
+pub fn expect_total(total: Int) {
+  socket = connect(drivers_port())
+  var driver = listener.wrap_outgoing(socket.id(), 60s)
+  driver.send("view 1 0 0 16777216 16777216 1\n")
+  expect_line(edit driver, "confirmed 1")
+  expect_line(edit driver, "add 0/0/0={total}")
+}
+
+// Memory grows in jumps. At a few limits, the last jump goes so far that the state refuses any
+// change that doesn't remove a row. Which limits those are depends on the build, so scripts try a
+// range.
+pub const tight_memory_limits: List<Literal> = [
+  "16M", "24M", "30M", "31M", "32M", "33M", "34M", "35M", "36M",
+]
 
 pub const batch_size = 500
 

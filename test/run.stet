@@ -71,6 +71,15 @@ fn check_largest_sizes() {
     read_until_confirmed(edit drivers[i], edit pictures[i], 2)
     check_cells(pictures[i], first_row: 30)
   }
+
+  // A listing of the last row leaves out all the others.
+  _ = take sockets
+  dispatch.send("sync\n")
+  expect_line(edit dispatch, "syncing")
+  publish_row(edit dispatch, x => "open r{x}-{side - 1} {x} {side - 1}\n")
+  dispatch.send("commit\n")
+  expect_line(edit dispatch, "removed {side * (side - 31)}")
+  broker.expect_total(side)
 }
 
 fn main() { broker.run([], check_largest_sizes) }
