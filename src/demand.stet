@@ -123,6 +123,9 @@ pub fn Demand.count(self, cell: Cell) -> Int {
 // While this stays the same, so does every count inside the cell. It's none for an empty cell.
 pub fn Demand.version(self, cell: Cell) -> Int? { @tree.version(cell) }
 
+// This goes up with every change.
+pub fn Demand.last_version(self) -> Int { @tree.last_version }
+
 pub spec fn agree_inside(a: Demand, b: Demand, area: Cell) -> Bool {
   every cell: Cell {
     if is_within(cell, area) { a.count(cell) == b.count(cell) }

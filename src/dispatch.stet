@@ -8,7 +8,7 @@ import ./demand { Demand, RequestId, Shared }
 import ./grid { Coordinate, Point }
 import ./request { Listing, Owner }
 import ./resync
-import ./sign_ins { SignIn, SignIns }
+import ./sign_ins { Presence, SignIn, SignIns }
 import ./wire
 
 pub const options: listener.Options = listener.Options {
@@ -107,7 +107,11 @@ fn answer(
   match command {
     :event(event) => {
       reply = publish(event, sign_in.owner)
-      if reply == "error full\n" and stage is :listing(_) { stage = :incomplete }
+      if reply == "error full\n" {
+        if stage is :listing(_) { stage = :incomplete }
+        sign_ins.record(sign_in, :refused_as_full)
+      }
+
       reply
     }
     :sync => {
@@ -117,11 +121,7 @@ fn answer(
     :commit => match replace(edit stage, :no_sync) {
       :no_sync => "error no-sync\n"
       :incomplete => "error incomplete\n"
-      :listing(listing) => {
-        connection.flush()
-        connection.mark_idle()  // So a shutdown that stops the commit still says goodbye.
-        "removed {try resync.commit(sign_in, listing)}\n"
-      }
+      :listing(listing) => "removed {try resync.commit(edit connection, sign_in, listing)}\n"
     }
     :ping => "pong\n"
   }
@@ -220,6 +220,7 @@ pub fn handle_connection(edit connection: listener.Connection, tokens: config.To
     :refused(reply) => return connection.send(reply)
   }
 
+  _presence = Presence(sign_in)
   connection.send("ready {run_id}\n")
   connection.idle_timeout = forever  // A night can be quiet. TCP keepalive drops a dead peer.
   var stage: Stage = :no_sync
@@ -230,6 +231,7 @@ pub fn handle_connection(edit connection: listener.Connection, tokens: config.To
     // A bad line closes the connection, since the client may be speaking some other protocol.
     command = parse_command(line) else return connection.send("error bad-command\n")
     reply = answer(edit connection, sign_in, edit stage, command) else break
+    sign_ins.record(sign_in, :answered)
     connection.send(reply)
   }
 

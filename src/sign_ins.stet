@@ -1,12 +1,17 @@
-// Which dispatch connection may publish for each name: the one that signed in last.
+// Which dispatch connection may publish for each name: the one that signed in last. How those
+// connections stand decides whether the feed is live.
 import tasks
 import ./request { Owner }
+import ./standing { Progress, Standing }
 
 const signed_in = tasks.Notify.new()
 
+// Is woken when the feed may have turned live or stale, except by a name's falling silent.
+pub const status_changed = tasks.Notify.new()
+
 // This isn't in the shared state, which refuses most changes when memory is low. The dispatch
 // system has to be able to sign in then, to close requests.
-pub shared port SignIns = Register { add, is_latest }
+pub shared port SignIns = Register { add, is_latest, record, status }
 
 // The `number`th sign-in under a name.
 pub type SignIn { pub readonly name: Text, pub readonly owner: Owner, number: Int }
@@ -14,9 +19,25 @@ pub type SignIn { pub readonly name: Text, pub readonly owner: Owner, number: In
 // Is woken by each later sign-in under the same name.
 pub fn SignIn.news(self) -> tasks.Notify { signed_in.derive_from_text(@name) }
 
-data Row { owner: Owner, count: Int = 0 }
+// Takes its name out of step however the connection ends.
+pub unique type Presence { sign_in: SignIn } cleanup record(sign_in, :hung_up)
 
-pub type Register { rows: Map<Text, Row> }
+pub fn Presence.new(sign_in: SignIn) -> Presence { Presence { sign_in } }
+
+pub fn record(sign_in: SignIn, progress: Progress) {
+  SignIns.record(sign_in, progress, Clock.monotonic())
+}
+
+pub data Live {
+  resynced_at: Int,      // The demand's version after the resync that made the feed live.
+  until: MonotonicTime,  // No name can fall silent sooner.
+}
+
+pub type Status = stale | live(Live)
+
+data Row { owner: Owner, count: Int = 0, standing: Standing = :out_of_step }
+
+pub type Register { rows: Map<Text, Row>, resynced_at: Int = 0 }
 
 // Every name has a row from the start, so that a sign-in takes no memory.
 pub fn new(names: [Text]) -> Register {
@@ -40,11 +61,30 @@ pub fn Register.add(edit self, name: Str) -> SignIn {
 
   edit row = @rows.get(name) else panic("a valid token's name has a row")
   row.count += 1
+  row.standing = :out_of_step
   sign_in = SignIn { name, owner: row.owner, number: row.count }
   sign_in.news().wake_all()
+  status_changed.wake_all()
   sign_in
 }
 
 pub fn Register.is_latest(self, sign_in: SignIn) -> Bool {
   @rows.get(sign_in.name)?.count == sign_in.number
+}
+
+// Does nothing if the sign-in has been replaced.
+pub fn Register.record(edit self, sign_in: SignIn, progress: Progress, now: MonotonicTime) {
+  if @rows.get(sign_in.name)?.count != sign_in.number { return }
+  if progress is :removed(version) and @status(now) is :stale { @resynced_at = version }
+
+  edit row = @rows.get(sign_in.name) else panic("the latest sign-in has a row")
+  was_trusted = row.standing.is_trusted(now)
+  row.standing = row.standing.after(progress, now)
+  if row.standing.is_trusted(now) != was_trusted { status_changed.wake_all() }
+}
+
+pub fn Register.status(self, now: MonotonicTime) -> Status {
+  var until = MonotonicTime.distant_future()
+  for _, row in @rows { until = min(until, row.standing.trusted_until()) }
+  if now < until { :live(Live { resynced_at: @resynced_at, until }) } else { :stale }
 }
