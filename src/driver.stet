@@ -9,6 +9,8 @@ import ./cover { Limit, max_limit }
 import ./demand { Shared }
 import ./grid { View }
 import ./layout { Picture }
+import ./reporter { Reporter }
+import ./sign_ins
 import ./snapshot { Snapshot, Subscription }
 import ./turns { Line }
 import ./wire
@@ -26,10 +28,12 @@ pub const options: listener.Options = listener.Options {
   limits: tasks.Limits { cpu: :per_slice(10s), memory: 16 << 20 },
 }
 
-type Command = subscribe(Subscription) | bad_view(u64) | bad_limit(u64)
+type Command = subscribe(Subscription) | bad_view(u64) | bad_limit(u64) | status
 
 fn parse_command(line: [u8]) -> Command? {
-  ["view", id_word, left, top, right, bottom, limit_word] = wire.words(line) else return none
+  words = wire.words(line)
+  if words is ["status"] { return :status }
+  ["view", id_word, left, top, right, bottom, limit_word] = words else return none
   id = try id_word.to_u64()
   view = View.on_map(
     try wire.number(left),
@@ -104,38 +108,77 @@ fn confirm(
   Feed { shown, next_update: Clock.monotonic() + update_interval }
 }
 
-// Sends updates until the driver has sent a whole line, or too much for one.
-fn Feed.follow(edit self, edit connection: listener.Connection) {
+// Sends an update, if one is needed and it's time for it.
+fn Feed.update(edit self, edit connection: listener.Connection, edit unread: Backlog) {
   claim @shown.subscription == old @shown.subscription
   claim if succeeds {
     if Batch.send called { was_last_sent(@shown) } else { identical(@shown, old @shown) }
   }
 
-  var unread = Backlog()
+  if Clock.monotonic() < @next_update or not @is_stale() { return }
+  connection.flush()
+  if unread.is_short(connection.socket) {
+    (next, batch) = catch_up(:updates, :update, @shown.subscription, @shown.picture)
+    @shown = next
+    batch.send(edit connection)
+    connection.flush()
+  }
+
+  // The pause starts after the write, so that even a slow driver's next view gets to be read.
+  @next_update = Clock.monotonic() + update_interval
+}
+
+// How much longer the next update has to wait.
+fn pause_of(feed: Feed?) -> Duration { (feed else return forever).next_update - Clock.monotonic() }
+
+// Waits for input, or until an update may be due, but no longer than `timeout`.
+fn wait_for_news(edit connection: listener.Connection, feed: Feed?, timeout: Duration) {
+  pause = pause_of(feed)
+  _ = if pause <= 0s and feed is some(current) {
+    news = demand.news_of(current.shown.area)
+    connection.wait_for_more_input_or(news, timeout, () => current.is_stale())
+  } else {
+    connection.wait_for_more_input_or(no_news, min(pause, timeout), () => false)
+  }
+}
+
+// The same, or until a status may be due.
+fn wait_for_news_or_status(edit connection: listener.Connection, feed: Feed?, reporter: Reporter) {
+  connection.flush()  // A write mustn't be canceled.
+  if reporter.owes_answer {
+    // The next line can't be read yet, so input mustn't end the wait.
+    pause = min(pause_of(feed), reporter.time_left())
+    if tasks.sleep(max(pause, 0s)) is not :woke { fail listener.EndReason.draining }
+    return
+  }
+
+  // The listener takes any cancel for a shutdown.
+  tasks.cancel_on_wake(
+    sign_ins.status_changed,
+    () => wait_for_news(edit connection, feed, reporter.time_left()),
+  ) catch :draining {
+    if listener.is_draining() or tasks.is_canceled() { fail listener.EndReason.draining }
+  }
+}
+
+// Sends updates and statuses until the driver has been answered, and has sent a whole line, or too
+// much for one.
+fn follow(edit connection: listener.Connection, edit feed: Feed?, edit reporter: Reporter) {
+  var unread = Backlog(options.write_timeout)
   loop {
-    invariant if Batch.send called { was_last_sent(@shown) } else { identical(@shown, old @shown) }
-
-    if Clock.monotonic() >= @next_update and @is_stale() {
-      connection.flush()
-      if unread.is_short(connection.socket, options.write_timeout) {
-        (next, batch) = catch_up(:updates, :update, @shown.subscription, @shown.picture)
-        @shown = next
-        batch.send(edit connection)
-        connection.flush()
-      }
-
-      // The pause starts after the write, so that even a slow driver's next view gets to be read.
-      @next_update = Clock.monotonic() + update_interval
+    // An update may wait for a turn and then fill the link, so a status goes first if it can.
+    reporter.report(edit connection, edit unread, feed?.shown)
+    if edit feed is some(current) {
+      current.update(edit connection, edit unread)
+      reporter.report(edit connection, edit unread, current.shown)
     }
 
     connection.mark_idle()
-    if wire.has_line(connection) { return }
-
-    pause = @next_update - Clock.monotonic()
-    _ = if pause > 0s {
-      connection.wait_for_more_input_or(no_news, pause, () => false)
+    if wire.has_line(connection) and not reporter.owes_answer { return }
+    if reporter.is_on {
+      wait_for_news_or_status(edit connection, feed, reporter)
     } else {
-      connection.wait_for_more_input_or(demand.news_of(@shown.area), forever, () => @is_stale())
+      wait_for_news(edit connection, feed, forever)
     }
   }
 }
@@ -151,7 +194,12 @@ pub fn handle_connection(edit connection: listener.Connection) {
   claim shared_state.change never called
 
   // Cells only reach the driver in batches, so the claims below cover all of them.
-  claim never uses listener.Connection.send except [Batch.send, refuse_view, refuse_line]
+  claim never uses listener.Connection.send except [
+    Batch.send,
+    Reporter.report,
+    refuse_view,
+    refuse_line,
+  ]
 
   // Once a view is confirmed, every update is for that view, until another is confirmed.
   claim before Batch.send(batch) {
@@ -179,6 +227,7 @@ pub fn handle_connection(edit connection: listener.Connection) {
         }
         :bad_view(id) => last refuse_view(_, id, "bad-view") returned _
         :bad_limit(id) => last refuse_view(_, id, "bad-limit") returned _
+        :status => true
       }
     }
   }
@@ -206,7 +255,7 @@ pub fn handle_connection(edit connection: listener.Connection) {
     last Snapshot.new returned latest and identical(batch.next, latest)
   }
 
-  var feed: Feed? = none, room = Allowance()
+  var feed: Feed? = none, room = Allowance(), reporter = Reporter()
   loop {
     invariant if feed is some(current) {
       was_last_sent(current.shown) and room.cells == current.shown.subscription.limit
@@ -215,7 +264,7 @@ pub fn handle_connection(edit connection: listener.Connection) {
     }
 
     connection.mark_idle()
-    if edit feed is some(current) { current.follow(edit connection) }
+    if feed is not none or reporter.is_on { follow(edit connection, edit feed, edit reporter) }
     line = connection.read_line(wire.max_line_size)
     match parse_command(line) else return refuse_line(edit connection) {
       :subscribe(subscription) => {
@@ -231,6 +280,10 @@ pub fn handle_connection(edit connection: listener.Connection) {
       }
       :bad_view(id) => refuse_view(edit connection, id, "bad-view")
       :bad_limit(id) => refuse_view(edit connection, id, "bad-limit")
+      :status => {
+        reporter.ask()
+        connection.idle_timeout = forever
+      }
     }
   }
 }

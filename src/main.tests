@@ -658,6 +658,113 @@ test "a steady stream of events makes ten updates a second" {
   })
 }
 
+// ## Live or stale
+
+fn resync(connection: Str) {
+  expect send(connection, "sync\ncommit\n").starts_with("syncing\nremoved")
+}
+
+// Pings every second while `work` runs.
+fn with_pings(connection: Str, work: fn()) {
+  tasks.cancel_when(work, () => {
+    while tasks.sleep(900ms) is :woke {
+      tasks.uncanceled(2s, () => { expect send(connection, "ping\n") == "pong\n" })
+    }
+  })
+}
+
+test "a resync's batch comes before status live, and only a driver who asks is told" {
+  with_broker(branches: 0, () => {
+    expect send("ann", one_cell + "status\n") == "confirmed 1\nadd 20/0/0=0\nend\nstatus stale\n"
+    _ = send("bo", one_cell)
+    _ = publish("open ghost 1 1\n")
+    expect receive("ann") == update_to(1)
+    expect publish("sync\ncommit\n") == "syncing\nremoved 1\n"
+    expect receive("ann") == update_to(0) + "status live\n"
+    _ = publish("sync\n")
+    expect receive("ann") == ""
+    close("dispatch")
+    expect receive("ann") == "status stale\n"
+    wait(10s)
+    expect receive("bo") == update_to(1) + update_to(0)
+  })
+}
+
+test "status live waits for an update that's held back" {
+  with_broker(branches: 0, () => {
+    _ = publish("open ghost 1 1\n")
+    _ = send("ann", "status\n")
+
+    // The commit comes in the pause after the view's batch.
+    (heard, _) = tasks.all(
+      () => send("ann", one_cell),
+      () => {
+        _ = tasks.sleep(30ms)
+        resync("dispatch")
+      },
+    )
+
+    expect heard + receive("ann")
+      == "confirmed 1\nadd 20/0/0=1\nend\n" + update_to(0) + "status live\n"
+  })
+}
+
+test "the feed is live while every name is in step, and none is silent" {
+  with_broker(() => {
+    expect send("ann", "status\n") == "status stale\n"
+    expect publish("sync\ncommit\n") == "syncing\nremoved 0\n"
+    with_pings("dispatch", () => {
+      expect receive("ann") == ""
+      _ = sign_in("east", branch_token(0))
+      began = Clock.monotonic()
+      resync("east")
+      expect receive("ann") == "status live\n"
+      _ = write_bytes_until("ann", "", 6s, reply => reply.bytes().ends_with("status stale\n"))
+      expect 5s <= Clock.monotonic() - began <= 5200ms
+
+      expect send("east", "ping\n") == "pong\n"
+      expect receive("ann") == "status live\n"
+      _ = sign_in("east-again", branch_token(0))
+      with_pings("east-again", () => wait(12s))
+      expect receive("ann") == "status stale\n".repeat(3)
+    })
+  })
+}
+
+test "an open that gets error full makes the feed stale, until the next resync" {
+  with_broker(branches: 0, () => {
+    resync("dispatch")
+    expect send("ann", "status\n") == "status live\n"
+    runtime.simulate_memory_shortage(true)
+    expect publish("open a -1 1\nclose a\ncommit\n") == "error off-the-map\nok\nerror no-sync\n"
+    expect receive("ann") == ""
+    expect publish("sync\nopen a 1 1\ncommit\n") == "syncing\nerror full\nerror incomplete\n"
+    expect receive("ann") == "status stale\n"
+    resync("dispatch")
+    expect receive("ann") == "status live\n"
+  })
+}
+
+test "status is answered in order with views, and takes no more words" {
+  with_broker(() => {
+    expect send("ann", "status\nview 0 0 0 0 0 1\nstatus\nstatus\n{one_cell}status\n")
+      == "status stale\nrefused 0 bad-view\nstatus stale\nstatus stale\n"
+        + "confirmed 1\nadd 20/0/0=0\nend\nstatus stale\n"
+    _ = sign_in("dispatch")  // This wakes the driver's task for nothing.
+    expect_hangup("ann", "status now\nstatus\n", "error bad-command\n")
+  })
+}
+
+test "the status is repeated every five seconds, with or without a view, until a shutdown" {
+  with_broker(() => {
+    _ = send("ann", each("", one_cell) + "status\n")
+    wait(2m)
+    expect receive("ann") == "status stale\n".repeat(24)
+    send_sigterm()
+    expect_hangup("ann", "", "error shutting-down\n")
+  })
+}
+
 // ## Whole sessions, as a phone sees them
 
 // A small area around the middle of the map, where cells of every size have a boundary.

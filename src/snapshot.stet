@@ -12,6 +12,7 @@ pub type Snapshot {
   pub readonly picture: Picture,
   pub readonly area: Cell,  // Nothing outside this cell affects the picture.
   version: Int?,
+  taken_at: Int,  // The whole demand's version.
   pub readonly source: ProofOnly<Demand>,
 }
   claim fits(@picture, @subscription.view, @subscription.limit)
@@ -19,6 +20,7 @@ pub type Snapshot {
   claim @area == @subscription.view.enclosing_cell()
   claim every cell, _ in @picture { is_within(cell, @area) }
   claim @version == @source.version(@area)
+  claim @taken_at == @source.last_version()
 
 spec fn has_counts_of(picture: Picture, demand: Demand) -> Bool {
   every cell, count in picture { count == requests_inside(demand.open_requests, cell) }
@@ -34,6 +36,7 @@ pub fn Snapshot.new(demand: Demand, subscription: Subscription) -> Snapshot {
     picture: layout.picture_of(demand, subscription.view, subscription.limit),
     area,
     version: demand.version(area),
+    taken_at: demand.last_version(),
     source: proof_only(demand),
   }
 }
@@ -49,4 +52,9 @@ pub fn Snapshot.is_stale(self, demand: Demand) -> Bool {
   claim if identical(demand, @source) { not result }
 
   demand.version(@area) != @version
+}
+
+// Whether the picture may be missing a change from when the demand's version was `version` or less.
+pub fn Snapshot.is_behind(self, demand: Demand, version: Int) -> Bool {
+  @taken_at < version and @is_stale(demand)
 }

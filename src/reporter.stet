@@ -1,0 +1,62 @@
+// Tells a driver whether the feed is live, once they've asked. It holds no queue, so a driver who
+// falls behind skips to the latest status.
+import shared_state
+import server/listener
+import ./backlog { Backlog }
+import ./demand { Shared }
+import ./sign_ins { SignIns, Status }
+import ./snapshot { Snapshot }
+
+const repeat_interval = 5s
+
+// How soon to try again, if a status has to wait for an update or for a slow link.
+const retry_interval = 100ms
+
+pub type Reporter {
+  pub readonly is_on: Bool = false,
+  pub readonly owes_answer: Bool = false,
+  said_live: Bool = false,
+  next_repeat: MonotonicTime = MonotonicTime.distant_future(),
+}
+
+pub fn Reporter.new() -> Reporter { Reporter {} }
+
+pub fn Reporter.ask(edit self) {
+  @is_on = true
+  @owes_answer = true
+}
+
+fn Reporter.is_due(self, status: Status, now: MonotonicTime) -> Bool {
+  @owes_answer or (status is :live(_)) != @said_live or now >= @next_repeat
+}
+
+// Sends the status if it's due, and if nothing has to reach the driver first. `shown` is their map.
+pub fn Reporter.report(
+  edit self,
+  edit connection: listener.Connection,
+  edit unread: Backlog,
+  shown: read Snapshot?,
+) {
+  if not @is_on { return }
+  now = Clock.monotonic()
+  status = SignIns.status(now)
+  if not @is_due(status, now) { return }
+  if not @owes_answer and not unread.is_short(connection.socket) { return }
+  if status is :live(live) and shown is some(snapshot) {
+    if shared_state.read(Shared, demand => snapshot.is_behind(demand, live.resynced_at)) { return }
+  }
+
+  @said_live = status is :live(_)
+  @owes_answer = false
+  @next_repeat = now + repeat_interval
+  connection.send(if @said_live { "status live\n" } else { "status stale\n" })
+}
+
+// How long until `report` has to be called again, unless `status_changed` is woken first.
+pub fn Reporter.time_left(self) -> Duration {
+  if not @is_on { return forever }
+  now = Clock.monotonic()
+  status = SignIns.status(now)
+  if @is_due(status, now) { return retry_interval }
+  (if status is :live(live) { min(live.until, @next_repeat) } else { @next_repeat }) - now
+}
