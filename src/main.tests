@@ -363,6 +363,8 @@ type Ledger {
   owners: Map<Rider, Name> = Map(),
   listings: Map<Name, Set<Rider>> = Map(),
   incomplete: Set<Name> = Set(),
+  in_step: Set<Name> = Set(),
+  silent: Set<Name> = Set(),
 }
 
 fn Ledger.forget_listing(edit self, name: Name) {
@@ -372,6 +374,11 @@ fn Ledger.forget_listing(edit self, name: Name) {
 
 // Takes the step on the broker too, and expects the same reply.
 fn Ledger.play(edit self, step: ResyncStep) {
+  @silent.swap_remove(match step {
+    :open(name, _) | :close(name, _) | :open_off_the_map(name, _) | :open_when_full(name, _) => name
+    :sync(name) | :commit(name) | :resync(name, _) | :sign_in(name) => name
+  })
+
   match step {
     :open(name, rider) => {
       expect send(name.name, "open {rider} 1 1\n") == "ok\n"
@@ -390,6 +397,7 @@ fn Ledger.play(edit self, step: ResyncStep) {
       expect send(name.name, "open {rider} 1 1\n") == "error full\n"
       runtime.simulate_memory_shortage(false)
       @incomplete.add(name)
+      @in_step.swap_remove(name)
     }
     :sync(name) => {
       expect send(name.name, "sync\n") == "syncing\n"
@@ -406,6 +414,7 @@ fn Ledger.play(edit self, step: ResyncStep) {
     :sign_in(name) => {
       _ = sign_in(name.name, if name is :hq { token } else { branch_token(0) })
       @forget_listing(name)
+      @in_step.swap_remove(name)
     }
   }
 }
@@ -413,6 +422,7 @@ fn Ledger.play(edit self, step: ResyncStep) {
 fn Ledger.commit(edit self, name: Name) -> Text {
   listed = @listings.get(name) else return "error no-sync\n"
   if @incomplete.has(name) { return "error incomplete\n" }
+  @in_step.add(name)
   size_before = @owners.size
   @owners.retain((rider, owner) => owner != name or listed.has(rider))
   "removed {size_before - @owners.size}\n"
@@ -762,6 +772,111 @@ test "the status is repeated every five seconds, with or without a view, until a
     expect receive("ann") == "status stale\n".repeat(24)
     send_sigterm()
     expect_hangup("ann", "", "error shutting-down\n")
+  })
+}
+
+test "a driver who asks while their map is behind gets its update, then the answer, then their view" {
+  with_broker(branches: 0, () => {
+    var slow = Phone()
+    slow.receive(send("slow", slow.pan(rectangle(0, 0, 1 << 20, 1 << 20), 100)))
+    for round in 1..=40 { _ = move_riders(10, round) }
+    resync("dispatch")
+    heard = send("slow", "status\n" + slow.pan(rectangle(0, 0, 64, 64), 10)) + receive("slow")
+    (earlier, later) = heard.cut_text("status live\n")
+    slow.receive(earlier)
+    expect slow.total() == 0
+    slow.receive(later else panic("the driver wasn't told"))
+    expect_settled(slow, [])
+  })
+}
+
+test "a driver on a slow link skips to the latest status, which comes after the resync's batch" {
+  with_broker(branches: 0, () => {
+    var slow = Phone()
+    slow.receive(send("slow", slow.pan(rectangle(0, 0, 1 << 20, 1 << 20), 100) + "status\n"))
+    for round in 1..=40 { _ = move_riders(10, round) }
+    for _ in 0..5 {
+      _ = sign_in("dispatch")
+      resync("dispatch")
+    }
+
+    with_pings("dispatch", () => wait(11s))
+    heard = receive("slow") + receive("slow")
+    expect heard.count("status live") == 1 and heard.ends_with("end\nstatus live\n")
+    slow.receive(heard)
+    expect_settled(slow, [])
+  })
+}
+
+// Pans and asks for the status, and expects never to be told that a map with riders on it is live.
+fn watch_for_live(name: Str, edit phone: Phone) {
+  for x in 0..4 {
+    for line in send(name, phone.pan(rectangle(0, 0, 8 + x, 8), 4) + "status\n").lines() {
+      phone.receive(line)
+      expect line != "status live" or phone.total() == 0
+    }
+  }
+}
+
+test "drivers who pan while two names clear out their ghosts are only told live with none in view" {
+  with_broker(() => {
+    _ = sign_in("east", branch_token(0))
+    _ = publish("open ann {origin} {origin}\n")
+    _ = send("east", "open bo {origin + 5} {origin}\n")
+    var phones: List<Phone> = [Phone(), Phone()]
+    _ = simulate(
+      only: [],
+      () => tasks.all(
+        () => tasks.each(edit phones, (i, phone) => watch_for_live("phone-{i}", edit phone)),
+        () => publish("sync\ncommit\n"),
+        () => send("east", "sync\ncommit\n"),
+      ),
+    )
+
+    for i in 0..phones.size {
+      _ = (publish("ping\n"), send("east", "ping\n"))
+      phones[i].receive(receive("phone-{i}"))
+      expect phones[i].is_live and phones[i].total() == 0
+    }
+  })
+}
+
+type StatusStep = dispatch(ResyncStep) | pause | hang_up(Name)
+type StatusSession = List<StatusStep> where it.size <= 12
+
+test "a phone is told live just when both names are in step, and neither is silent" (
+  steps: StatusSession,
+) {
+  with_broker(() => {
+    var ledger = Ledger {}, phone = Phone()
+    phone.receive(send("phone", phone.pan(Rectangle { left: 0, top: 0, right: 2, bottom: 2 }, 1)))
+    phone.receive(send("phone", "status\n"))
+    for name in Name.all {
+      ledger.play(:sign_in(name))
+      ledger.play(:resync(name, :ann))
+    }
+
+    for step in steps {
+      match step {
+        :dispatch(line) => ledger.play(line)
+        :pause => {
+          wait(5s)
+          ledger.silent = Set.of(Name.all)
+        }
+        :hang_up(name) => {
+          close(name.name)
+          expect send("newcomer", "status\n").ends_with("status stale\n")
+          ledger.play(:sign_in(name))
+        }
+      }
+
+      phone.receive(receive("phone"))
+      expect phone.total() == ledger.owners.size
+      expect phone.is_live == (ledger.in_step.size == 2 and ledger.silent.is_empty())
+      for name in Name.all {
+        if not ledger.silent.has(name) { expect send(name.name, "ping\n") == "pong\n" }
+      }
+    }
   })
 }
 

@@ -29,9 +29,12 @@ pub type Phone {
   cells: Map<Text, Int> = Map(),
   is_in_batch: Bool = false,
   pub readonly updates: Int = 0,
+  pub readonly is_live: Bool = false,
 }
 
 pub fn Phone.new() -> Phone { Phone {} }
+
+pub fn Phone.total(self) -> Int { @cells.values().sum() }
 
 // Returns the line to send.
 pub fn Phone.pan(edit self, view: Rectangle, limit: Int) -> Text {
@@ -41,6 +44,12 @@ pub fn Phone.pan(edit self, view: Rectangle, limit: Int) -> Text {
 
 pub fn Phone.receive(edit self, text: Str) {
   for line in text.lines() {
+    if line is "status live" | "status stale" {
+      expect not @is_in_batch
+      @is_live = line == "status live"
+      continue
+    }
+
     words = line.words().list()
     expect @is_in_batch == (words[0] is not "confirmed" | "update")
     match words {

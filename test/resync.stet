@@ -92,18 +92,75 @@ fn check_sign_in_stops_commit() {
   expect_line(edit driver, "end")
 }
 
+fn expect_status(status: Str) {
+  socket = connect(broker.drivers_port())
+  var driver = listener.wrap_outgoing(socket.id(), 60s)
+  driver.send("status\n")
+  expect_line(edit driver, "status {status}")
+}
+
+fn check_hang_up_during_commit() {
+  socket = connect(broker.dispatch_port())
+  var dispatch = broker.sign_in(socket)
+  begin_empty_commit(edit dispatch)
+  expect_line(edit dispatch, "removed 0")
+  open_ghosts(edit dispatch)
+  driver_socket = connect(broker.drivers_port())
+  var driver = listener.wrap_outgoing(driver_socket.id(), 60s)
+  driver.send("view 1 0 0 16777216 16777216 1\nstatus\n")
+  skip_batch(edit driver)
+  expect_line(edit driver, "status live")
+
+  // The feed turns stale before the last ghost goes, and the commit still finishes.
+  begin_empty_commit(edit dispatch)
+  _ = take socket
+  var is_stale = false
+  loop {
+    line = read_line(edit driver)
+    if line.starts_with("status") { is_stale = line == "status stale" }
+    if line == "count 0/0/0=0" { break }
+  }
+
+  if not is_stale { panic("the feed was live after dispatch had hung up") }
+  expect_status("stale")
+}
+
+// The commit comes in the pause after an update, which a scene's writes are too slow for.
+fn check_batch_comes_first() {
+  socket = connect(broker.dispatch_port())
+  driver_socket = connect(broker.drivers_port())
+  var dispatch = broker.sign_in(socket), driver = listener.wrap_outgoing(driver_socket.id(), 60s)
+  driver.send("view 1 0 0 16 16 1\nstatus\n")
+  for line in ["confirmed 1", "add 20/0/0=0", "end", "status stale"] {
+    expect_line(edit driver, line)
+  }
+
+  dispatch.send("open ghost 1 1\n")
+  for line in ["update 1", "count 20/0/0=1", "end"] { expect_line(edit driver, line) }
+  dispatch.send("sync\ncommit\n")
+  for line in ["update 1", "count 20/0/0=0", "end", "status live"] {
+    expect_line(edit driver, line)
+  }
+}
+
 fn check_full_broker() {
   socket = connect(broker.dispatch_port())
   var dispatch = broker.sign_in(socket)
+  begin_empty_commit(edit dispatch)
+  expect_line(edit dispatch, "removed 0")
+  expect_status("live")
+
   dispatch.send("sync\n")
   expect_line(edit dispatch, "syncing")
   opened = fill(edit dispatch)
+  expect_status("stale")
   dispatch.send("commit\n")
   expect_line(edit dispatch, "error incomplete")
   expect_total(opened.size)
 
   begin_empty_commit(edit dispatch)
   expect_line(edit dispatch, "removed {opened.size}")
+  expect_status("live")
   dispatch.send("open ann 3 3\n")
   expect_line(edit dispatch, "ok")
   expect_total(1)
@@ -112,6 +169,8 @@ fn check_full_broker() {
 fn main() {
   broker.run([], check_others_carry_on, has_east: true)
   broker.run([], check_sign_in_stops_commit)
+  broker.run([], check_hang_up_during_commit)
+  broker.run([], check_batch_comes_first)
   for limit in broker.tight_memory_limits + ["180M"] {
     broker.run([exec.EnvVar { name: "STET_MEMORY", value: "{limit}" }], check_full_broker)
   }
