@@ -88,6 +88,10 @@ pub type Demand {
   pub readonly open_requests: ProofOnly<SpecMap<RequestId, Point>> = proof_only(SpecMap()),
 }
   claim every id: RequestId { @requests.get(id)?.point() == @open_requests.get(id) }
+  claim every id: RequestId {
+    if @requests.get(id) is some(request) { request.opened_at <= @tree.last_version }
+  }
+
   claim every cell: Cell { @tree.count(cell) == requests_inside(@open_requests, cell) }
   claim every pub method { @follows(old self) }
 
@@ -100,6 +104,15 @@ pub type Demand {
 
 pub spec fn requests_inside(requests: SpecMap<RequestId, Point>, cell: Cell) -> Int {
   requests.entry_list().sum(request => Int(is_inside(request.value, cell)))
+}
+
+pub spec fn Demand.owner_of(self, id: RequestId) -> Owner? { @requests.get(id)?.owner() }
+
+// Every other request has the owner that it had, and is in the same listings.
+spec fn Demand.differs_only_in(self, earlier: Demand, id: RequestId) -> Bool {
+  every other: RequestId {
+    other == id or @requests.get(other) == earlier.requests.get(other)
+  }
 }
 
 pub data Full {}
@@ -164,6 +177,13 @@ pub fn Demand.open(
   claim fails == (not old @open_requests.has(id) and old @requests.size() >= capacity)
   claim if succeeds { @open_requests == (old @open_requests).with_entry(id, point) }
   claim if fails { @open_requests == old @open_requests }
+  claim @differs_only_in(old self, id)
+
+  // It's the opener's now, and no listing that has already begun leaves it out.
+  claim if succeeds { @owner_of(id) == owner }
+  claim every listing: Listing {
+    if succeeds and listing.since <= (old self).last_version() { not @is_unlisted(id, listing) }
+  }
 
   if @requests.get(id) is some(earlier) {
     @tree.add(edit tx, earlier.point(), -1)
@@ -181,6 +201,7 @@ pub fn Demand.open(
 pub fn Demand.close(edit self, edit tx: Tx, id: RequestId) {
   claim fails == not old @open_requests.has(id)
   claim @open_requests == (old @open_requests).without(id)
+  claim @differs_only_in(old self, id)
 
   point = @requests.get(id)?.point() else fail NotOpen {}
   @tree.add(edit tx, point, -1)
@@ -189,7 +210,20 @@ pub fn Demand.close(edit self, edit tx: Tx, id: RequestId) {
 }
 
 pub fn Demand.begin_listing(self, owner: Owner) -> Listing {
+  claim result.owner == owner and result.since == @last_version()
+
+  // It starts by leaving out all of the name's requests, and no others.
+  claim every id: RequestId { @is_unlisted(id, result) == (@owner_of(id) == owner) }
+
   Listing { owner, since: @tree.last_version }
+}
+
+pub fn Demand.has_unlisted(self, listing: Listing) -> Bool {
+  claim every id: RequestId {
+    if @is_unlisted(id, listing) { result }
+  }
+
+  @requests.any((_, request) => listing.leaves_out(request))
 }
 
 // Returns up to `most` of the requests that the listing leaves out. It may look at every request.
@@ -209,6 +243,12 @@ pub fn Demand.is_unlisted(self, id: RequestId, listing: Listing) -> Bool {
 
 // Like `close`, but fails unless the listing leaves the request out.
 pub fn Demand.close_unlisted(edit self, edit tx: Tx, id: RequestId, listing: Listing) {
+  claim succeeds == (old self).is_unlisted(id, listing)
+  claim if succeeds { (old self).owner_of(id) == listing.owner }
+  claim @open_requests
+    == if succeeds { (old @open_requests).without(id) } else { old @open_requests }
+  claim @differs_only_in(old self, id)
+
   if not @is_unlisted(id, listing) { fail NotOpen {} }
   @close(edit tx, id)
 }

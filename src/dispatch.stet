@@ -64,6 +64,7 @@ fn publish(event: Event, owner: Owner) -> Str {
 
   // No other request is touched.
   claim before Demand.open(id: id, point: point) { event == :open(id, some(point)) }
+  claim before Demand.open(owner: opener) { opener == owner }
   claim before Demand.close(id: id) { event == :close(id) }
 
   // An event is only refused for the reason that the reply gives.
@@ -189,6 +190,17 @@ pub fn handle_connection(edit connection: listener.Connection, tokens: config.To
       and after listener.Connection.read_line returned _ { SignIns.is_latest(mine) returned true }
   }
 
+  // Requests are opened and listed under the name that signed in. A commit is of the latest
+  // listing, and only if every `open` since then has fitted.
+  claim before publish(_, owner) { last SignIns.add returned mine and owner == mine.owner }
+  claim before resync.commit(_, sign_in, listing) {
+    last SignIns.add returned sign_in
+      and listing.owner == sign_in.owner
+      and last Demand.begin_listing returned listing
+      and last parse_command returned some(:commit)
+      and after publish returned "error full\n" { Demand.begin_listing called }
+  }
+
   // A connection is only told that it's been replaced if it has.
   claim before listener.Connection.send(_, reply) {
     if reply == "error replaced\n" {
@@ -225,6 +237,12 @@ pub fn handle_connection(edit connection: listener.Connection, tokens: config.To
   connection.idle_timeout = forever  // A night can be quiet. TCP keepalive drops a dead peer.
   var stage: Stage = :no_sync
   while wait_for_line(edit connection, sign_in) {
+    invariant if stage is :listing(listing) {
+      listing.owner == sign_in.owner
+        and last Demand.begin_listing returned listing
+        and after publish returned "error full\n" { Demand.begin_listing called }
+    }
+
     line = connection.read_line(wire.max_line_size)
     if not SignIns.is_latest(sign_in) { break }
 

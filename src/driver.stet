@@ -161,11 +161,26 @@ fn wait_for_news_or_status(edit connection: listener.Connection, feed: Feed?, re
   }
 }
 
+// It has the view that `earlier` had, and the cells that the driver was last sent.
+spec fn is_in_force(feed: Feed?, earlier: Feed?) -> Bool {
+  feed?.shown.subscription == earlier?.shown.subscription
+    and if Batch.send called {
+      feed is some(current) and was_last_sent(current.shown)
+    } else {
+      identical(feed?.shown, earlier?.shown)
+    }
+}
+
 // Sends updates and statuses until the driver has been answered, and has sent a whole line, or too
 // much for one.
 fn follow(edit connection: listener.Connection, edit feed: Feed?, edit reporter: Reporter) {
+  claim if succeeds { not reporter.owes_answer }
+  claim if succeeds { is_in_force(feed, old feed) }
+
   var unread = Backlog(options.write_timeout)
   loop {
+    invariant is_in_force(feed, old feed)
+
     // An update may wait for a turn and then fill the link, so a status goes first if it can.
     reporter.report(edit connection, edit unread, feed?.shown)
     if edit feed is some(current) {
@@ -227,7 +242,7 @@ pub fn handle_connection(edit connection: listener.Connection) {
         }
         :bad_view(id) => last refuse_view(_, id, "bad-view") returned _
         :bad_limit(id) => last refuse_view(_, id, "bad-limit") returned _
-        :status => true
+        :status => true  // `follow` claims that it's answered.
       }
     }
   }
@@ -250,7 +265,12 @@ pub fn handle_connection(edit connection: listener.Connection) {
     }
   }
 
-  // It ends at the latest snapshot.
+  // A status is checked against the cells that the driver was last sent.
+  claim before Reporter.report(shown: shown) {
+    if shown is some(snapshot) { was_last_sent(snapshot) } else { Batch.send never called }
+  }
+
+  // Each batch ends at the latest snapshot.
   claim before Batch.send(batch) {
     last Snapshot.new returned latest and identical(batch.next, latest)
   }

@@ -37,6 +37,24 @@ pub fn Reporter.report(
   edit unread: Backlog,
   shown: read Snapshot?,
 ) {
+  // Nothing is sent to a driver who hasn't asked, and nothing but the status as it was just read.
+  claim before listener.Connection.send(_, line) {
+    old @is_on
+      and last SignIns.status returned status
+      and line == if status is :live(_) { "status live\n" } else { "status stale\n" }
+  }
+
+  // They're never told that it's live while their map is behind the resync that made it so.
+  claim before listener.Connection.send {
+    if last SignIns.status returned :live(live) and shown is some(snapshot) {
+      last Snapshot.is_behind(checked, _, live.resynced_at) returned false
+        and identical(checked, snapshot)
+    }
+  }
+
+  claim @is_on == old @is_on
+  claim if succeeds and old @owes_answer { @owes_answer or listener.Connection.send returned _ }
+
   if not @is_on { return }
   now = Clock.monotonic()
   status = SignIns.status(now)

@@ -2,7 +2,7 @@
 import shared_state
 import tasks
 import server/listener
-import ./demand { Shared }
+import ./demand { Demand, Shared }
 import ./request { Listing }
 import ./sign_ins { SignIn, SignIns }
 import ./turns
@@ -17,8 +17,34 @@ fn has_hung_up(edit connection: listener.Connection) -> Bool {
   (connection.wait_for(no_news, 0s, () => false) catch :aborted { return true }) is :peer_closed
 }
 
+spec fn found_none(listing: Listing) -> Bool { last Demand.has_unlisted(_, listing) returned false }
+
 // Returns how many it closed, or none if a later sign-in stopped it.
 pub fn commit(edit connection: listener.Connection, sign_in: SignIn, listing: Listing) -> Int? {
+  // It only closes what the listing leaves out, and only while the sign-in is the latest.
+  claim never uses Demand.open
+  claim never uses Demand.close except [Demand.close_unlisted]
+  claim before Demand.close_unlisted(listing: used) {
+    used == listing
+      and last SignIns.is_latest(sign_in) returned true
+      and after turns.give_way returned _ { SignIns.is_latest(sign_in) returned true }
+  }
+
+  // It only gives a number, or puts the name in step, once none of those is left.
+  claim before sign_ins.record(_, progress) {
+    if progress is :removed(version) {
+      found_none(listing) and last Demand.last_version returned version
+    }
+  }
+
+  claim if succeeds {
+    if result is not none {
+      found_none(listing)
+    } else {
+      last SignIns.is_latest(sign_in) returned false
+    }
+  }
+
   connection.flush()
   connection.mark_idle()  // So a shutdown that stops the commit still says goodbye.
   sign_ins.record(sign_in, :began_commit)
@@ -29,13 +55,13 @@ pub fn commit(edit connection: listener.Connection, sign_in: SignIn, listing: Li
     if not SignIns.is_latest(sign_in) { return none }
 
     began = Clock.monotonic()
-    ids = shared_state.read(Shared, demand => demand.find_unlisted(listing, slice_size))
-    if ids.is_empty() {
+    if not shared_state.read(Shared, demand => demand.has_unlisted(listing)) {
       sign_ins.record(sign_in, :removed(shared_state.read(Shared, demand => demand.last_version())))
       return removed
     }
 
     // Each has a change of its own, since one for all of them would take too much memory.
+    ids = shared_state.read(Shared, demand => demand.find_unlisted(listing, slice_size))
     for id in ids {
       shared_state.change(
         Shared,

@@ -50,6 +50,7 @@ spec fn Register.has_issued(self, sign_in: SignIn) -> Bool {
 
 pub fn Register.add(edit self, name: Str) -> SignIn {
   claim result.name == name and @is_latest(result) and @has_issued(result)
+  claim every now: MonotonicTime { @status(now) is :stale }
 
   // It replaces every earlier sign-in under that name, for good, and none under another name.
   claim every earlier: SignIn {
@@ -74,6 +75,19 @@ pub fn Register.is_latest(self, sign_in: SignIn) -> Bool {
 
 // Does nothing if the sign-in has been replaced.
 pub fn Register.record(edit self, sign_in: SignIn, progress: Progress, now: MonotonicTime) {
+  claim if not (old self).is_latest(sign_in) { identical(self, old self) }
+  claim every name: Text {
+    name == sign_in.name or @rows.get(name) == (old @rows).get(name)
+  }
+
+  // It replaces no sign-in, and brings none back.
+  claim every name: Text { @rows.get(name)?.count == (old @rows).get(name)?.count }
+
+  // A feed that a commit makes live dates from that commit.
+  claim if progress is :removed(version) and (old self).status(now) is :stale {
+    if @status(now) is :live(live) { live.resynced_at == version }
+  }
+
   if @rows.get(sign_in.name)?.count != sign_in.number { return }
   if progress is :removed(version) and @status(now) is :stale { @resynced_at = version }
 
@@ -84,6 +98,17 @@ pub fn Register.record(edit self, sign_in: SignIn, progress: Progress, now: Mono
 }
 
 pub fn Register.status(self, now: MonotonicTime) -> Status {
+  // It's live just when every name is in step, and is committing or was answered in the last 5 s.
+  claim if now >= MonotonicTime.distant_future() {
+    result is :stale
+  } else {
+    (result is :live(_)) == every _, row in @rows {
+      row.standing is :committing or (row.standing is :in_step(answered) and now - answered < 5s)
+    }
+  }
+
+  claim if result is :live(live) { live.resynced_at == @resynced_at }
+
   var until = MonotonicTime.distant_future()
   for _, row in @rows { until = min(until, row.standing.trusted_until()) }
   if now < until { :live(Live { resynced_at: @resynced_at, until }) } else { :stale }

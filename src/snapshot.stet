@@ -56,5 +56,9 @@ pub fn Snapshot.is_stale(self, demand: Demand) -> Bool {
 
 // Whether the picture may be missing a change from when the demand's version was `version` or less.
 pub fn Snapshot.is_behind(self, demand: Demand, version: Int) -> Bool {
+  claim if demand.follows(@source) and not result {
+    @source.last_version() >= version or has_counts_of(@picture, demand)
+  }
+
   @taken_at < version and @is_stale(demand)
 }

@@ -23,6 +23,16 @@ pub fn Standing.trusted_until(self) -> MonotonicTime {
 pub fn Standing.is_trusted(self, now: MonotonicTime) -> Bool { now < @trusted_until() }
 
 pub fn Standing.after(self, progress: Progress, now: MonotonicTime) -> Standing {
+  // Only a finished commit puts a name in step, and only an answer ends a silence.
+  claim if result.is_trusted(now) and not @is_trusted(now) {
+    progress is :removed(_) or (progress is :answered and self is :in_step(_))
+  }
+
+  claim if progress is :refused_as_full | :hung_up { result is :out_of_step | :gone }
+  claim if self is :out_of_step | :gone and progress is not :removed(_) {
+    result is :out_of_step | :gone
+  }
+
   if self is :gone { return :gone }
   match progress {
     :answered => if self is :out_of_step { :out_of_step } else { :in_step(now) }
