@@ -1115,6 +1115,18 @@ test "silence before a first view or sign-in, or partway through a line, is allo
   })
 }
 
+test "a driver who's sent the status may still stop partway through a line for only a minute" {
+  with_broker(() => {
+    _ = send("stalled", each("", one_cell) + "status\nview 2")
+    wait(30s)
+    resync("dispatch")  // This interrupts the wait for the rest of the line.
+    wait(27s)
+    expect not is_closed("stalled")
+    wait(5s)
+    expect is_closed("stalled")
+  })
+}
+
 test "a driver who leaves their updates unread for over a minute is dropped" {
   with_broker(() => {
     _ = send("slow", "view 1 0 0 16777216 16777216 4096\n")
