@@ -1,16 +1,16 @@
 # Notes
 
 ## Open questions
-- A name that's in step sends `sync`, falls silent, and then sends `commit`. Is the feed live while
-  that `commit` runs? The ticket says that a name isn't silent then, but also that the batches of the
-  `commit` that made the feed live come before `status live`. So for now a running `commit` keeps a
-  name from falling silent, and only its answer ends a silence that had already begun.
+- What should a view get if its LARGEST takes more cells than its LIMIT, as `view 1 0 0 16 16 4 1`
+  does? The ticket says to split "until none is larger", which would break rule 2 and often rule 10,
+  and it gives no reason to refuse. So for now those rules win: the view is confirmed, and some of its
+  cells are larger than LARGEST. The driver isn't told, but can see it from the cells' levels.
 
 ## Rules that always hold
 1. Every point of my view is in one of my cells, and no two of my cells overlap.
 2. I never have more cells than I asked for.
 3. A cell's count is the number of open requests inside it. A rider on a boundary is counted once.
-4. My cells go to the busiest areas, and follow the riders as they come and go.
+4. My cells go to the busiest areas, once my LARGEST is met, and follow the riders as they come and go.
 5. The changes that I'm sent bring my map up to date, and never repeat what I already have.
 6. Once my new view is confirmed, I hear nothing more about the old one.
 7. Only the dispatch system opens and closes requests, and no slow driver holds it or me up.
@@ -23,14 +23,16 @@
     `removed N`, none of those is left.
 13. I'm told `status live` only while the feed is live, and never while my map still shows what came
     before the resync that made it so.
+14. None of my cells is larger than my view's LARGEST, if my limit has enough cells for that.
+15. The same view line and requests always give me the same cells, however I got there.
 
 ## Other rules
-- A cell is split first if the whole view would fit in a quarter of it. After that the highest count
-  goes first, then the larger cell, and then the first in reading order.
+- Cells that are larger than LARGEST are split first, from the largest down. Next is any cell with room
+  for the whole view in a quarter of it. After that, and to break a tie, the highest count goes first,
+  then the larger cell, and then the first in reading order.
 - A cell at the view's edge is ranked by all of its riders, even those out of view.
 - A split that would pass the limit, or make cells too small, is skipped, and others are still tried.
-  An empty cell isn't split. So a driver may have fewer cells than their limit.
-- The same view, limit and requests always give the same cells, however the driver got there.
+  An empty cell is only split for its size. So a driver may have fewer cells than their limit.
 - With a limit below four, a view that crosses a large cell's boundary can get cells far larger than
   itself, up to the whole map.
 - A driver gets at most ten updates a second, and none while over 4 KB is still on its way to them.
@@ -53,6 +55,7 @@
   last replies, or until its minute is up.
 - A `commit` that has begun runs to its end even if dispatch hangs up, but the name is out of step
   from the hang-up. A shutdown stops it.
+- A name that's already silent when its `commit` begins stays silent until that `commit` is answered.
 - While drivers are waiting for their turns, a `commit` takes at most half of the broker's time.
 - `status live` waits for the update that has to come before it, and so do the driver's later lines.
   `status stale` waits for no update, unless the driver is already in line for one.
