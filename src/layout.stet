@@ -1,8 +1,11 @@
-// Chooses a driver's cells. The choice depends only on the view, the limit and the counts, and not
-// on what the driver was shown before.
+// Chooses a driver's cells. The choice depends only on what they asked for and on the counts, and
+// not on what they were shown before.
 import ./cover { Cover, Limit }
 import ./demand { Demand, requests_inside }
-import ./grid { Cell, Point, View, is_in_view, is_inside, is_within }
+import ./grid { Cell, Point, View, is_in_view, is_inside, is_within, map_size }
+
+// The longest side that a driver wants a cell to have. At `map_size` any cell will do.
+pub type Largest = Int where 1 <= it <= map_size
 
 // A driver's cells, each with its count.
 pub type Picture = Map<Cell, Int>
@@ -35,50 +38,70 @@ pub spec fn fits(picture: Picture, view: View, limit: Limit) -> Bool {
 }
 
 // A cell that's worth splitting. `at` is its position in the cover.
-type Candidate { at: Size, cell: Cell, count: Int, is_oversized: Bool }
+type Candidate { at: Size, cell: Cell, count: Int, urgency: Int }
 
 // The lowest rank is split first. Of equally busy cells that's the largest, so that detail spreads
 // evenly, and then the first in reading order, so that a pan doesn't reshuffle them.
-fn Candidate.rank(self) -> (Bool, Int, Int, Int, Int) {
-  (not @is_oversized, -@count, @cell.level, @cell.row, @cell.column)
+fn Candidate.rank(self) -> (Int, Int, Int, Int, Int) {
+  (-@urgency, -@count, @cell.level, @cell.row, @cell.column)
 }
 
 fn goes_first(a: Candidate, b: Candidate) -> Bool { a.rank() < b.rank() }
 
 // A cell is oversized if the whole view would fit in a quarter of it. Its count is mostly about
-// other places, so it's split before any other, even if it's empty. That takes at most four cells.
+// other places, so it's split before busier ones, even if it's empty. That takes at most four
+// cells.
 fn is_oversized(cell: Cell, view: View) -> Bool { cell.side() >= 2 * view.longer_side() }
 
-fn consider(edit candidates: Heap<Candidate>, demand: Demand, cover: Cover, at: Size) {
+// How badly a cell needs splitting for its size alone. Those that are larger than the driver wants
+// go from the largest down, so that if the limit runs out, no huge one is left beside small ones.
+fn urgency_of(cell: Cell, view: View, largest: Largest) -> Int {
+  if cell.side() > largest { 1 + cell.side() } else if is_oversized(cell, view) { 1 } else { 0 }
+}
+
+fn consider(
+  edit candidates: Heap<Candidate>,
+  demand: Demand,
+  cover: Cover,
+  largest: Largest,
+  at: Size,
+) {
   cell = cover.cells[at]
   candidate = Candidate {
     at,
     cell,
     count: demand.count(cell),
-    is_oversized: is_oversized(cell, cover.view),
+    urgency: urgency_of(cell, cover.view, largest),
   }
 
-  if candidate.is_oversized or candidate.count > 0 { candidates.push(candidate, goes_first) }
+  if candidate.urgency > 0 or candidate.count > 0 { candidates.push(candidate, goes_first) }
 }
 
-// Splits the busiest cell again and again. One that doesn't fit the limit is passed over, since a
-// cell at the view's edge may have fewer quarters to pay for.
-fn choose_cells(demand: Demand, view: View, limit: Limit) -> Cover {
+// Splits the most urgent cell, or else the busiest, again and again. One that doesn't fit the limit
+// is passed over, since a cell at the view's edge may have fewer quarters to pay for.
+fn choose_cells(demand: Demand, view: View, limit: Limit, largest: Largest) -> Cover {
   claim result.view == view and result.limit == limit
 
   var cover = Cover(view, limit), candidates = Heap<Candidate>()
-  consider(edit candidates, demand, cover, 0)
-  while candidates.pop(goes_first) is some(busiest) {
+  consider(edit candidates, demand, cover, largest, 0)
+  while candidates.pop(goes_first) is some(next) {
     first_added = cover.cells.size
-    if not cover.try_split(busiest.at) { continue }
-    consider(edit candidates, demand, cover, busiest.at)
-    for at in first_added..cover.cells.size { consider(edit candidates, demand, cover, at) }
+    if not cover.try_split(next.at) { continue }
+    consider(edit candidates, demand, cover, largest, next.at)
+    for at in first_added..cover.cells.size {
+      consider(edit candidates, demand, cover, largest, at)
+    }
   }
 
   cover
 }
 
-pub fn picture_of(demand: Demand, view: View, limit: Limit) -> Picture {
+pub fn picture_of(
+  demand: Demand,
+  view: View,
+  limit: Limit,
+  largest: Largest = map_size,
+) -> Picture {
   claim fits(result, view, limit)
   claim every cell, count in result { count == requests_inside(demand.open_requests, cell) }
 
@@ -87,5 +110,5 @@ pub fn picture_of(demand: Demand, view: View, limit: Limit) -> Picture {
   claim before Demand.count(_, cell) { is_within(cell, view.enclosing_cell()) }
   claim never uses Demand.version
 
-  Map.of(choose_cells(demand, view, limit).cells, cell => (cell, demand.count(cell)))
+  Map.of(choose_cells(demand, view, limit, largest).cells, cell => (cell, demand.count(cell)))
 }
