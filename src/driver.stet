@@ -7,8 +7,8 @@ import ./backlog { Backlog }
 import ./batch { Batch, Heading }
 import ./cover { Limit, max_limit }
 import ./demand { Shared }
-import ./grid { View }
-import ./layout { Picture }
+import ./grid { View, map_size }
+import ./layout { Largest, Picture }
 import ./reporter { Reporter }
 import ./sign_ins
 import ./snapshot { Snapshot, Subscription }
@@ -28,12 +28,12 @@ pub const options: listener.Options = listener.Options {
   limits: tasks.Limits { cpu: :per_slice(10s), memory: 16 << 20 },
 }
 
-type Command = subscribe(Subscription) | bad_view(u64) | bad_limit(u64) | status
+type Command = subscribe(Subscription) | bad_view(u64) | bad_limit(u64) | bad_largest(u64) | status
 
 fn parse_command(line: [u8]) -> Command? {
   words = wire.words(line)
   if words is ["status"] { return :status }
-  ["view", id_word, left, top, right, bottom, limit_word] = words else return none
+  ["view", id_word, left, top, right, bottom, limit_word, ..] = words else return none
   id = try id_word.to_u64()
   view = View.on_map(
     try wire.number(left),
@@ -42,10 +42,17 @@ fn parse_command(line: [u8]) -> Command? {
     try wire.number(bottom),
   )
   limit = Limit.of(try wire.number(limit_word))
+  largest = Largest.of(match words[7..] {
+    [] => map_size
+    [word] => try wire.number(word)
+    else => return none
+  })
+
   :subscribe(Subscription {
     id,
     view: view else return :bad_view(id),
     limit: limit else return :bad_limit(id),
+    largest: largest else return :bad_largest(id),
   })
 }
 
@@ -242,6 +249,7 @@ pub fn handle_connection(edit connection: listener.Connection) {
         }
         :bad_view(id) => last refuse_view(_, id, "bad-view") returned _
         :bad_limit(id) => last refuse_view(_, id, "bad-limit") returned _
+        :bad_largest(id) => last refuse_view(_, id, "bad-largest") returned _
         :status => true  // `follow` claims that it's answered.
       }
     }
@@ -300,6 +308,7 @@ pub fn handle_connection(edit connection: listener.Connection) {
       }
       :bad_view(id) => refuse_view(edit connection, id, "bad-view")
       :bad_limit(id) => refuse_view(edit connection, id, "bad-limit")
+      :bad_largest(id) => refuse_view(edit connection, id, "bad-largest")
       :status => {
         reporter.ask()
         connection.idle_timeout = forever

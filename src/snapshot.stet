@@ -1,11 +1,11 @@
 // A subscription's picture at one moment, with what it takes to tell when that's out of date.
 import ./cover { Limit }
 import ./demand { Demand, agree_inside, requests_inside, same_version_means_same_counts }
-import ./grid { Cell, View, is_within }
-import ./layout { Picture, fits }
+import ./grid { Cell, View, is_within, map_size }
+import ./layout { Largest, Picture, fits }
 
 // The driver chooses the id, and the broker only repeats it.
-pub data Subscription { id: u64, view: View, limit: Limit }
+pub data Subscription { id: u64, view: View, limit: Limit, largest: Largest = map_size }
 
 pub type Snapshot {
   pub readonly subscription: Subscription,
@@ -28,12 +28,15 @@ spec fn has_counts_of(picture: Picture, demand: Demand) -> Bool {
 
 pub fn Snapshot.new(demand: Demand, subscription: Subscription) -> Snapshot {
   claim result.subscription == subscription and identical(result.source, demand)
-  claim identical(result.picture, layout.picture_of(demand, subscription.view, subscription.limit))
+  claim identical(
+    result.picture,
+    layout.picture_of(demand, subscription.view, subscription.limit, subscription.largest),
+  )
 
   area = subscription.view.enclosing_cell()
   Snapshot {
     subscription,
-    picture: layout.picture_of(demand, subscription.view, subscription.limit),
+    picture: layout.picture_of(demand, subscription.view, subscription.limit, subscription.largest),
     area,
     version: demand.version(area),
     taken_at: demand.last_version(),

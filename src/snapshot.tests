@@ -24,10 +24,12 @@ test "a snapshot that isn't stale has the cells that would be chosen now" (
   view = View { left, top, right: left + each(1, 3), bottom: top + 2 }
   var demand = Demand()
   for event in before { apply(edit demand, event) }
-  snapshot = Snapshot(demand, Subscription { id: 1, view, limit })
+  largest = each(1, 2, map_size)
+  snapshot = Snapshot(demand, Subscription { id: 1, view, limit, largest })
   for event in after {
     apply(edit demand, event)
-    expect snapshot.is_stale(demand) or snapshot.picture == layout.picture_of(demand, view, limit)
+    expect snapshot.is_stale(demand)
+      or snapshot.picture == layout.picture_of(demand, view, limit, largest)
   }
 }
 
