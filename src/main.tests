@@ -986,7 +986,13 @@ const origin = (1 << 23) - 8
 type Near = Int where 0 <= it < 16
 type Rider = ann | bo | cy | di | ed
 type SmallLimit = Int where 1 <= it <= 24
-type Step = open(Rider, Near, Near) | close(Rider) | pan(Near, Near, Near, Near, SmallLimit)
+type SmallSide = Int where 1 <= it <= 16
+
+type Step =
+  | open(Rider, Near, Near)
+  | close(Rider)
+  | pan(Near, Near, Near, Near, SmallLimit, SmallSide?)
+
 type Session = List<Step> where it.size <= 30
 
 fn rectangle(left: Int, top: Int, width: Int, height: Int) -> Rectangle {
@@ -1018,8 +1024,9 @@ test "a phone's map is right after every event and every pan" (steps: Session) {
           riders.swap_remove(rider)
           expect publish("close {rider}\n") == "ok\n"
         }
-        :pan(x, y, width, height, limit) => {
-          phone.receive(send("phone", phone.pan(rectangle(x, y, width + 1, height + 1), limit)))
+        :pan(x, y, width, height, limit, largest) => {
+          view = rectangle(x, y, width + 1, height + 1)
+          phone.receive(send("phone", phone.pan(view, limit, largest)))
         }
       }
 

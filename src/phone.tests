@@ -21,7 +21,7 @@ fn bounds(cell: Str) -> Rectangle {
   }
 }
 
-data Request { view: Rectangle, limit: Int }
+data Request { view: Rectangle, limit: Int, largest: Int? }
 
 pub type Phone {
   requests: List<Request> = [],  // A view's id is its position here.
@@ -37,9 +37,10 @@ pub fn Phone.new() -> Phone { Phone {} }
 pub fn Phone.total(self) -> Int { @cells.values().sum() }
 
 // Returns the line to send.
-pub fn Phone.pan(edit self, view: Rectangle, limit: Int) -> Text {
-  @requests.push(Request { view, limit })
-  "view {@requests.size - 1} {view.left} {view.top} {view.right} {view.bottom} {limit}\n"
+pub fn Phone.pan(edit self, view: Rectangle, limit: Int, largest: Int? = none) -> Text {
+  @requests.push(Request { view, limit, largest })
+  ending = if largest is some(side) { " {side}" } else { "" }
+  "view {@requests.size - 1} {view.left} {view.top} {view.right} {view.bottom} {limit}{ending}\n"
 }
 
 pub fn Phone.receive(edit self, text: Str) {
@@ -61,7 +62,10 @@ pub fn Phone.receive(edit self, text: Str) {
         @updates += 1
         expect id == "{@confirmed}"
       }
-      ["end"] => @expect_exact_cover()
+      ["end"] => {
+        @expect_exact_cover()
+        @expect_small_cells()
+      }
       else => @change(words[0], words[1..])
     }
 
@@ -101,10 +105,24 @@ fn divides(whole: Str, parts: [Str]) -> Bool {
 
 // `change` has seen that no cells overlap, so they cover the view if their areas add up to its own.
 fn Phone.expect_exact_cover(self) {
-  Request { view, limit } = @requests[@confirmed]
+  Request { view, limit, .. } = @requests[@confirmed]
   areas = @cells.keys().map(cell => bounds(cell).shared_area(view))
   expect areas.size <= limit
   expect areas.sum() == view.shared_area(view) and not areas.has(0)
+}
+
+// A cell may only be too large if it would take more than the limit to cover the view with smaller
+// ones.
+fn Phone.expect_small_cells(self) {
+  Request { view, limit, largest } = @requests[@confirmed]
+  wanted = largest else return
+  for cell, _ in @cells {
+    side = bounds(cell).right - bounds(cell).left
+    if side <= wanted { continue }
+    columns = view.right.ceil_div(side / 2) - view.left / (side / 2)
+    rows = view.bottom.ceil_div(side / 2) - view.top / (side / 2)
+    expect columns * rows > limit
+  }
 }
 
 // Expects that the latest view is confirmed, and that its counts are those of these riders.
@@ -120,6 +138,6 @@ pub fn Phone.expect_up_to_date(self, riders: [(Int, Int)]) {
 pub fn Phone.expect_same_as_new(self, ask: fn(Str) -> Text) {
   latest = @requests.last() else return
   var fresh = Phone()
-  fresh.receive(ask(fresh.pan(latest.view, latest.limit)))
+  fresh.receive(ask(fresh.pan(latest.view, latest.limit, latest.largest)))
   expect @cells == fresh.cells
 }

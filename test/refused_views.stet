@@ -7,6 +7,14 @@ import ./broker { connect, expect_line, fill, read_line, skip_batch, take_every_
 
 const whole_map = "0 0 16777216 16777216"
 const halves: List<Text> = ["0 0 8388608 16777216", "8388608 0 16777216 16777216"]
+
+// With a LARGEST of 1, each of these uses the whole limit even if it's empty, and its cells have
+// the longest names.
+const far_corners: List<Text> = [
+  "16777088 16777152 16777152 16777216",
+  "16777152 16777152 16777216 16777216",
+]
+
 const megabyte_limits: List<Literal> = ["16", "20", "32", "48", "64"]
 
 // Returns whether the view was confirmed, and not refused as `full`.
@@ -62,7 +70,7 @@ fn ask_for_most(edit driver: Connection) -> Int {
 
 // Drivers in every place get the most that they can, and then all hold as much memory as that
 // allows.
-fn check_every_place(percent_kept: Int) {
+fn check_every_place(percent_kept: Int, views: [Text], largest: Str) {
   dispatch_socket = connect(broker.dispatch_port())
   var dispatch = broker.sign_in(dispatch_socket)
   opened = fill(edit dispatch)
@@ -78,7 +86,9 @@ fn check_every_place(percent_kept: Int) {
 
   pans = 6
   for i, limit in limits {
-    for pan in 0..pans { drivers[i].send("view 1 {halves[pan % 2]} {limit}\n") }
+    for pan in 0..pans {
+      drivers[i].send("view 1 {views[pan % 2]} {limit} {largest}\n")
+    }
   }
 
   _ = tasks.sleep(20ms * drivers.size)
@@ -117,9 +127,11 @@ fn main() {
   broker.run([exec.EnvVar { name: "STET_MEMORY", value: "16M" }], check_room_is_given_back)
   broker.run([exec.EnvVar { name: "STET_MEMORY", value: "180M" }], check_crowd_at_full_broker)
   for size in megabyte_limits {
+    limit = exec.EnvVar { name: "STET_MEMORY", value: "{size}M" }
     for percent_kept in [100, 60, 30] {
-      limit = exec.EnvVar { name: "STET_MEMORY", value: "{size}M" }
-      broker.run([limit], () => check_every_place(percent_kept))
+      broker.run([limit], () => check_every_place(percent_kept, halves, largest: ""))
     }
+
+    broker.run([limit], () => check_every_place(0, far_corners, largest: "1"))
   }
 }

@@ -37,7 +37,7 @@ fn check_cells(cells: Map<Text, Int>, first_row: Int) {
   for cell, count in cells {
     [level, column, row] = cell.split('/').map(part => number(part)) else panic("bad cell {cell}")
     size = 1 << (24 - level)
-    width = min((column + 1) * size, side) - column * size
+    width = max(min((column + 1) * size, side) - column * size, 0)
     height = max(min((row + 1) * size, side) - max(row * size, first_row), 0)
     if count != width * height { panic("{cell} has a count of {count}") }
   }
@@ -70,6 +70,14 @@ fn check_largest_sizes() {
     drivers[i].send("view 2 0 0 {side} {side} {limit}\n")
     read_until_confirmed(edit drivers[i], edit pictures[i], 2)
     check_cells(pictures[i], first_row: 30)
+  }
+
+  // It takes the whole limit to cover the square with cells of side 16, empty rows and all.
+  for i in 0..drivers.size {
+    drivers[i].send("view 3 0 0 1024 1024 {limit} {if i % 2 == 0 { 16 } else { 1 }}\n")
+    read_until_confirmed(edit drivers[i], edit pictures[i], 3)
+    check_cells(pictures[i], first_row: 30)
+    if not pictures[i].all((cell, _) => cell.starts_with("20/")) { panic("a cell's side isn't 16") }
   }
 
   // A listing of the last row leaves out all the others.
