@@ -111,6 +111,22 @@ pub fn View.on_map(left: Int, top: Int, right: Int, bottom: Int) -> View? {
 
 pub fn View.longer_side(self) -> Int { max(@right - @left, @bottom - @top) }
 
+pub spec fn View.first_cell(self, level: Level) -> Cell {
+  Point { x: @left, y: @top }.cell_at(level)
+}
+
+pub spec fn View.last_cell(self, level: Level) -> Cell {
+  Point { x: @right - 1, y: @bottom - 1 }.cell_at(level)
+}
+
+// How many cells of this level it takes to cover the view.
+pub spec fn View.grid_size(self, level: Level) -> Int {
+  claim result >= 1
+
+  (first, last) = (@first_cell(level), @last_cell(level))
+  (last.column - first.column + 1) * (last.row - first.row + 1)
+}
+
 // The smallest cell that holds the whole view.
 pub fn View.enclosing_cell(self) -> Cell {
   claim every point: Point {

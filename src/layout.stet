@@ -2,7 +2,9 @@
 // not on what they were shown before.
 import ./cover { Cover, Limit }
 import ./demand { Demand, requests_inside }
-import ./grid { Cell, Point, View, is_in_view, is_inside, is_within, map_size }
+import ./grid { Cell, Level, Point, View, is_in_view, is_inside, is_within, map_size, max_level }
+
+part proofs/layout
 
 // The longest side that a driver wants a cell to have. At `map_size` any cell will do.
 pub type Largest = Int where 1 <= it <= map_size
@@ -37,8 +39,17 @@ pub spec fn fits(picture: Picture, view: View, limit: Limit) -> Bool {
     }
 }
 
+// A cell is only larger than the driver wants if no grid of smaller ones is within the limit.
+pub spec fn is_fine_enough(picture: Picture, view: View, limit: Limit, largest: Largest) -> Bool {
+  every level: Level {
+    if view.grid_size(level) <= limit {
+      every cell, _ in picture { cell.side() <= largest or cell.level >= level }
+    }
+  }
+}
+
 // A cell that's worth splitting. `at` is its position in the cover.
-type Candidate { at: Size, cell: Cell, count: Int, urgency: Int }
+type Candidate { at: Size, cell: Cell, count: Size, urgency: Size }
 
 // The lowest rank is split first. Of equally busy cells that's the largest, so that detail spreads
 // evenly, and then the first in reading order, so that a pan doesn't reshuffle them.
@@ -66,6 +77,16 @@ fn consider(
   largest: Largest,
   at: Size,
 ) {
+  proved require at < cover.cells.size and not is_queued(at, candidates.items())
+  proved require is_queue_for(candidates.items(), cover, largest)
+  claim is_queue_for(candidates.items(), cover, largest)
+  claim every other: Int {
+    other == at
+      or is_queued(other, candidates.items()) == is_queued(other, (old candidates).items())
+  }
+
+  claim if cover.cells[at].side() > largest { is_queued(at, candidates.items()) }
+
   cell = cover.cells[at]
   candidate = Candidate {
     at,
@@ -74,6 +95,7 @@ fn consider(
     urgency: urgency_of(cell, cover.view, largest),
   }
 
+  proof ranks_are_ordered(candidates.items() + [candidate])
   if candidate.urgency > 0 or candidate.count > 0 { candidates.push(candidate, goes_first) }
 }
 
@@ -81,14 +103,42 @@ fn consider(
 // is passed over, since a cell at the view's edge may have fewer quarters to pay for.
 fn choose_cells(demand: Demand, view: View, limit: Limit, largest: Largest) -> Cover {
   claim result.view == view and result.limit == limit
+  claim every cell in result.cells { not must_split(cell, view, limit, largest) }
 
   var cover = Cover(view, limit), candidates = Heap<Candidate>()
   consider(edit candidates, demand, cover, largest, 0)
   while candidates.pop(goes_first) is some(next) {
+    invariant cover.view == view and cover.limit == limit
+    invariant is_queue_for(candidates.items(), cover, largest)
+    invariant is_even(cover, largest)
+    invariant every at, cell in cover.cells {
+      if must_split(cell, view, limit, largest) { is_queued(at, candidates.items()) }
+    }
+
+    prove not is_queued(next.at, candidates.items())
+    prove is_queue_for(candidates.items(), cover, largest)
+    spec popped = cover.cells[next.at]
+    prove every cell in cover.cells {
+      if must_split(cell, view, limit, largest) { popped.level <= cell.level }
+    }
+
+    prove if must_split(popped, view, limit, largest) {
+      cover.is_short_of_grid(next.at, popped.level + 1)
+    }
+
     first_added = cover.cells.size
     if not cover.try_split(next.at) { continue }
+    prove is_even(cover, largest) by { finer_grids_are_larger(view) }
     consider(edit candidates, demand, cover, largest, next.at)
     for at in first_added..cover.cells.size {
+      invariant is_queue_for(candidates.items(), cover, largest)
+      invariant every later in at..cover.cells.size { not is_queued(later, candidates.items()) }
+      invariant every done in 0..at {
+        if must_split(cover.cells[done], view, limit, largest) {
+          is_queued(done, candidates.items())
+        }
+      }
+
       consider(edit candidates, demand, cover, largest, at)
     }
   }
@@ -104,6 +154,7 @@ pub fn picture_of(
 ) -> Picture {
   claim fits(result, view, limit)
   claim every cell, count in result { count == requests_inside(demand.open_requests, cell) }
+  claim is_fine_enough(result, view, limit, largest) by { finer_grids_are_larger(view) }
 
   // Nothing outside the view's enclosing cell is shown or even read, so a feed only watches that.
   claim every cell, _ in result { is_within(cell, view.enclosing_cell()) }

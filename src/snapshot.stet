@@ -2,7 +2,7 @@
 import ./cover { Limit }
 import ./demand { Demand, agree_inside, requests_inside, same_version_means_same_counts }
 import ./grid { Cell, View, is_within, map_size }
-import ./layout { Largest, Picture, fits }
+import ./layout { Largest, Picture, fits, is_fine_enough }
 
 // The driver chooses the id, and the broker only repeats it.
 pub data Subscription { id: u64, view: View, limit: Limit, largest: Largest = map_size }
@@ -16,6 +16,7 @@ pub type Snapshot {
   pub readonly source: ProofOnly<Demand>,
 }
   claim fits(@picture, @subscription.view, @subscription.limit)
+  claim is_fine_enough(@picture, @subscription.view, @subscription.limit, @subscription.largest)
   claim has_counts_of(@picture, @source)
   claim @area == @subscription.view.enclosing_cell()
   claim every cell, _ in @picture { is_within(cell, @area) }
