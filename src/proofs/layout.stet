@@ -52,5 +52,5 @@ proof fn finer_grid_is_larger(view: View, coarse: Level, fine: Level) {
   (first, last) = (view.first_cell(coarse), view.last_cell(coarse))
   (next_first, next_last) = (view.first_cell(coarse + 1), view.last_cell(coarse + 1))
   prove 0 <= last.column - first.column <= next_last.column - next_first.column by { cases coarse }
-  prove 0 <= last.row - first.row <= next_last.row - next_first.row by { cases coarse }
+  prove 0 <= last.row - first.row <= next_last.row - next_first.row
 }
