@@ -59,3 +59,54 @@ README.md now lists these under what's only tested.
 - An event that was applied is answered `error off-the-map`.
 - The resync that made the feed live is forgotten, so that `status live` doesn't wait for its batch.
 - `bad-limit` and `bad-largest` are swapped.
+
+## 2027-01-07, a second review, of e9a98a6
+
+The code is the same as in the review above, so its two bugs still stand. This one looked elsewhere.
+
+### Bugs, worst first
+
+**3. When memory fills, drivers who have stopped reading get dispatch cut off, and lock it out for
+nearly a minute.**
+- Input: with `STET_MEMORY=128M`, `hq` signs in, and one driver sends `view 1 0 0 16 16 4`. Then 60
+  more each send `view I L 16000000 R 16000064 4096 1` for I = 0 to 3, where L is 16,000,000 + 64 × I
+  and R is L + 64. Each reads the batch for view 0, and nothing more. Two seconds later `hq` opens
+  requests as in bug 1, one at a time, until one doesn't get `ok`. It then signs in again.
+- Right answer: `error full` after 80,763 opens, `ready` at once, and `ok` for every `close`. That's
+  what happens if the same drivers read. Rule 7 in NOTES.md says that no slow driver holds up dispatch
+  or another driver. README.md says that a broker that's out of memory "still takes every `close`",
+  and only warns of resets for drivers with large limits.
+- What it did, in 3 runs of 3: it reset dispatch with no message after 80,762 `ok`s, and reset its
+  next connection too. The one after that waited 54 to 56 seconds for `ready`, until the stalled
+  drivers' minute was up. So for that long no request could be opened, moved or closed.
+- Other runs, at 128M to 1G, went differently. In some, a driver with a limit of 1, who read
+  everything, was reset at a pan, and a new driver was reset too. In others dispatch could sign in, but
+  was reset after 630 to 754 of 10,000 pipelined closes, again and again for that minute.
+- With as many such drivers as were let in, each 40 pans behind, and events pipelined, dispatch was
+  reset at all 17 sizes that were tried, from 16M to 512M. So it was at 1G, with 500 drivers. At 128M,
+  two unread pans each were enough. One each wasn't, and nor were 40 drivers.
+
+### For the owner to decide
+- Riders who are out of view can take all of a driver's spare cells. NOTES.md gives the rule, but not
+  how far it can go. For each N from 0 to 1,023, open three requests at (1030, N) and three at
+  (N, 1030). Open 50 more at (100, 100) to (149, 100). `view 1 0 0 1024 1024 64` shows those 50 in cells
+  of side 16. `view 1 0 0 1025 1025 64` shows them as one cell, `14/0/0=50`, which is nearly the whole
+  screen. Its other 63 cells go to a strip one point wide, where no rider is in view.
+- The broker starts without a warning on a token that can never sign in, such as one of 256 bytes or
+  one with a space inside it. Its `auth` gets `error bad-command`. A token of 251 bytes works.
+
+### Tried, with nothing wrong
+- A new sign-in, a bad line and a long line in the middle of 900,000 pipelined opens. The `ok`s matched
+  the count, and the last error arrived. After a shutdown there, so did `error shutting-down`.
+- 5 million pipelined moves, and 800,000 riders coming and going at a steady count, up to 93% of full.
+- 800,000 pans to new places, 24,000 drivers who hung up or reset just after sending a view, and 20,000
+  sign-ins. None leaked memory, a turn or a place.
+- Filling and emptying the broker at 14 sizes from 16M to 128M, with riders spread out, in one city
+  and at one point. Stalled drivers did no harm if they came after the requests.
+- Up to 8,000 drivers of 64 cells, and 3,000 of 4,096, while events flowed. All got equal shares of
+  updates, no pan took over 2 seconds, and statuses were at most 7.2 seconds apart.
+- Commits at a million requests that keep the first, the last or every other one, a commit during
+  another name's resyncs, and a listing of 900,000 with 1,000 drivers watching.
+- Signing in while 300 strangers held the dispatch port, and with only 256 file descriptors.
+- Streams that always stop partway through a line, drivers who read 500 bytes a second, and IDs such as
+  `sync` and `HTTP/1.1`.
