@@ -58,6 +58,11 @@ pub fn expect_line(edit connection: Connection, expected: Str) {
   if line != expected { panic("expected {expected}, but got {line}") }
 }
 
+pub fn expect_reply(edit connection: Connection, line: Str, reply: Str) {
+  connection.send("{line}\n")
+  expect_line(edit connection, reply)
+}
+
 pub fn skip_batch(edit driver: Connection) {
   while read_line(edit driver) != "end" {}
 }
@@ -97,6 +102,49 @@ pub fn fill(edit dispatch: Connection) -> List<Text> {
   }
 
   opened
+}
+
+// The `i`th open of a filling. These are spread over the whole map.
+pub fn open_line(i: Int) -> Text {
+  "open r{i} {i * 7_368_787 % (1 << 24)} {i * i * 104_729 % (1 << 24)}"
+}
+
+// Publishes an event for each number in `first..end`, and expects `ok` for all of them.
+pub fn publish_all(edit dispatch: Connection, first: Int, end: Int, event: fn(Int) -> Text) {
+  for start in first..end by batch_size {
+    events = List.filled_by(min(batch_size, end - start), i => "{event(start + i)}\n")
+    dispatch.send(events.join(""))
+    for _ in events { expect_line(edit dispatch, "ok") }
+  }
+}
+
+// Publishes an open for each number from `first` on, `at_once` at a time, and returns the first
+// number that gets `error full`.
+pub fn fill_from(
+  edit dispatch: Connection,
+  first: Int,
+  open: fn(Int) -> Text,
+  at_once: Size = batch_size,
+) -> Int {
+  var start = first
+  loop {
+    dispatch.send(List.filled_by(at_once, i => "{open(start + i)}\n").join(""))
+    var refused: Int? = none
+    for i in start..start + at_once {
+      match read_line(edit dispatch) catch _ { panic("dispatch was cut off at open {i}") } {
+        "ok" => {}
+        "error full" => refused = refused else i
+        else => panic("open {i} got an unknown reply")
+      }
+    }
+
+    if refused is some(i) { return i }
+    start += at_once
+  }
+}
+
+pub fn memory_limit(megabytes: Literal) -> exec.EnvVar {
+  exec.EnvVar { name: "STET_MEMORY", value: "{megabytes}M" }
 }
 
 // Connects drivers until the broker has no place for another.

@@ -1,13 +1,7 @@
 // Fills the built broker's memory, which a scene can't do. It has to refuse every `open`, count
 // just the requests that it answered with `ok`, and still take every `close`.
 import exec
-import server/listener { Connection }
-import ./broker { batch_size, connect, expect_line, expect_total, fill }
-
-fn expect_reply(edit dispatch: Connection, event: Str, reply: Str) {
-  dispatch.send("{event}\n")
-  expect_line(edit dispatch, reply)
-}
+import ./broker { batch_size, connect, expect_line, expect_reply, expect_total, fill }
 
 fn check_full_broker() {
   socket = connect(broker.dispatch_port())
