@@ -25,6 +25,7 @@
     before the resync that made it so.
 14. None of my cells is larger than my view's LARGEST, if my limit has enough cells for that.
 15. The same view line and requests always give me the same cells, however I got there.
+16. Once riders have left, there's room for new ones, without a restart.
 
 ## Other rules
 - Cells that are larger than LARGEST are split first, from the largest down. Next is any cell with room
@@ -46,10 +47,10 @@
 - A line has at most 256 bytes, and the dispatch port takes at most 256 connections.
 - A public address gets 30 wrong tokens, and then one every two seconds. Past that, a token under 16
   bytes gets `error try-later`, even if it's right.
-- When memory is nearly used up, every `open` gets `error full`, even a move. A `close` still works.
-  The drivers' limits play no part in that.
+- While there's no memory for one more request, every `open` gets `error full`, even a move. A `close`
+  still works. The drivers' limits play no part in that.
 - Events from one connection apply in order. Between names, the last to arrive wins.
-- A broker that's full of requests refuses to raise any driver's limit past 64, even if a few
+- A broker that's full of requests may refuse to raise any driver's limit past 64, even if a few
   such drivers would fit.
 - A replaced connection that isn't reading keeps its place on the dispatch port until it reads its
   last replies, or until its minute is up.

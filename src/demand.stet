@@ -1,13 +1,25 @@
-// The open requests, and a quadtree of their counts. This is all that connections share.
-import shared_state { SharedState, Table, Tx, Visitor }
+// The open requests, and a quadtree of their counts.
+import serving
 import tasks
+import server/config
 import ./grid { Cell, Point, is_inside, is_within, max_level }
 import ./request { Listing, Owner, Request }
+import ./rows { Rows }
+
+must only panic explicitly
 
 const max_open_requests = 1_000_000
 const cell_changed = tasks.Notify.new()
 
-pub shared port Shared = SharedState<Demand>
+// A peak ends at 70% of the memory limit, but a table's last step can take that to 80%. Requests
+// that replace closed ones may take more memory up to the first of these percentages. The second
+// stops even those that seem to take none, since the holes that ids leave don't suit ids of every
+// size.
+const growth_percent = 77
+const reuse_percent = 82
+
+// Sharing a Demand takes this much, which doesn't come out of the requests' 70%.
+const overhead_bytes = 64 << 10
 
 pub type RequestId = Text where 1 <= it.size <= 64
 
@@ -15,22 +27,26 @@ pub type RequestId = Text where 1 <= it.size <= 64
 pub fn news_of(cell: Cell) -> tasks.Notify { cell_changed.derive(cell.number()) }
 
 // A claim can't ask about `wake_all` itself, so it asks about this.
-fn announce(edit tx: Tx, cell: Cell) { tx.wake_all(news_of(cell)) }
+fn announce(cell: Cell) { news_of(cell).wake_all() }
 
-spec fn was_announced(cell: Cell) -> Bool { announce(_, cell) called }
+spec fn was_announced(cell: Cell) -> Bool { announce(cell) called }
 
 data Tally { count: Int, version: Int }
 
 // The quadtree has a row for each cell that isn't empty, at every level. So a count is one lookup,
 // and an event changes one row at each level.
-type Quadtree { tallies: Table<Cell, Tally> = Table(), last_version: Int = 0 }
+type Quadtree { tallies: Rows<Cell, Tally> = Rows(), last_version: Int = 0 }
   claim every cell: Cell {
     if @version(cell) is some(version) { version <= @last_version }
   }
 
-fn Quadtree.count(self, cell: Cell) -> Int { @tallies.get(cell)?.count else 0 }
+fn Quadtree.count(self, cell: Cell) -> Int { @tallies.map.get(cell)?.count else 0 }
 
-fn Quadtree.version(self, cell: Cell) -> Int? { @tallies.get(cell)?.version }
+fn Quadtree.version(self, cell: Cell) -> Int? { @tallies.map.get(cell)?.version }
+
+// The room that's kept at each new peak. Riders who share their cells free no rows when they leave,
+// and the next ones may be anywhere. It starts at a power of two, as `Rows` needs.
+fn Quadtree.spare_rows(self) -> rows.Count { @tallies.map.size / 256 + 512 }
 
 // A cell that's touched gets a version that was never used before, unless it's left empty.
 spec fn Quadtree.has_changed_by(
@@ -44,11 +60,11 @@ spec fn Quadtree.has_changed_by(
     @count(cell) == earlier.count(cell) + amount
       and (@version(cell) else @last_version) == @last_version
   } else {
-    @tallies.get(cell) == earlier.tallies.get(cell)
+    @tallies.map.get(cell) == earlier.tallies.map.get(cell)
   }
 }
 
-fn Quadtree.add(edit self, edit tx: Tx, point: Point, amount: Int) {
+fn Quadtree.add(edit self, point: Point, amount: Int) {
   claim @last_version == old @last_version + 1
   claim every cell: Cell {
     @has_changed_by(old self, cell, is_inside(point, cell), amount)
@@ -69,27 +85,29 @@ fn Quadtree.add(edit self, edit tx: Tx, point: Point, amount: Int) {
     }
 
     cell = point.cell_at(level)
-    count = @count(cell) + amount
+    count = @count(cell).checked_add(amount) else panic("a count is at most a million")
     if count == 0 {
       @tallies.remove(cell)
     } else {
       @tallies.put(cell, Tally { count, version: @last_version })
     }
 
-    announce(edit tx, cell)
+    announce(cell)
   }
 }
 
 pub type Demand {
-  requests: Table<RequestId, Request> = Table(),
+  requests: Rows<RequestId, Request> = Rows(),
   tree: Quadtree = Quadtree {},
+  peak: Size = 0,            // The most requests that have been open at once.
+  freed_id_bytes: Size = 0,  // What the ids of closed requests took, and no later ones have taken.
 
   // The points of `requests`, in a form that a claim can count.
   pub readonly open_requests: ProofOnly<SpecMap<RequestId, Point>> = proof_only(SpecMap()),
 }
-  claim every id: RequestId { @requests.get(id)?.point() == @open_requests.get(id) }
+  claim every id: RequestId { @requests.map.get(id)?.point() == @open_requests.get(id) }
   claim every id: RequestId {
-    if @requests.get(id) is some(request) { request.opened_at <= @tree.last_version }
+    if @requests.map.get(id) is some(request) { request.opened_at <= @tree.last_version }
   }
 
   claim every cell: Cell { @tree.count(cell) == requests_inside(@open_requests, cell) }
@@ -106,26 +124,19 @@ pub spec fn requests_inside(requests: SpecMap<RequestId, Point>, cell: Cell) -> 
   requests.entry_list().sum(request => Int(is_inside(request.value, cell)))
 }
 
-pub spec fn Demand.owner_of(self, id: RequestId) -> Owner? { @requests.get(id)?.owner() }
+pub spec fn Demand.owner_of(self, id: RequestId) -> Owner? { @requests.map.get(id)?.owner() }
 
 // Every other request has the owner that it had, and is in the same listings.
 spec fn Demand.differs_only_in(self, earlier: Demand, id: RequestId) -> Bool {
   every other: RequestId {
-    other == id or @requests.get(other) == earlier.requests.get(other)
+    other == id or @requests.map.get(other) == earlier.requests.map.get(other)
   }
 }
 
 pub data Full {}
 pub data NotOpen {}
 
-fn Demand.visit_tables(edit self, edit visitor: Visitor) {
-  @requests.visit(edit visitor)
-  @tree.tallies.visit(edit visitor)
-}
-
 pub fn Demand.new() -> Demand { Demand {} }
-
-pub fn new() -> SharedState<Demand> { shared_state.new(Demand(), Demand.visit_tables) }
 
 pub fn Demand.count(self, cell: Cell) -> Int {
   claim result == requests_inside(@open_requests, cell)
@@ -164,17 +175,31 @@ pub proof fn same_version_means_same_counts(earlier: Demand, later: Demand, area
   claim agree_inside(earlier, later, area)
 }
 
+// Whether there's memory to open or move this request.
+pub fn Demand.has_memory_for(self, id: RequestId) -> Bool {
+  claim result or config.has_memory_for_growth returned false
+
+  index_growth = @requests.index_growth(1) + @tree.tallies.index_growth(@tree.spare_rows())
+  if config.has_memory_for_growth(index_growth - overhead_bytes) { return true }
+
+  // Memory is short, so it has to take the place of one that has closed.
+  if @requests.map.size >= @peak { return false }
+  growth =
+    @requests.growth(1) + @tree.tallies.growth(max_level + 1) + max(id.size - @freed_id_bytes, 0)
+  percent = if growth > 0 { growth_percent } else { reuse_percent }
+  not serving.lasts_past(percent, pages: growth.ceil_div(4096))
+}
+
 // Opens a request, or moves it if it's already open, so a message that's sent twice does no harm.
 // Either way it now belongs to `owner`.
 pub fn Demand.open(
   edit self,
-  edit tx: Tx,
   id: RequestId,
   point: Point,
   owner: Owner,
   capacity: Size = max_open_requests,
 ) {
-  claim fails == (not old @open_requests.has(id) and old @requests.size() >= capacity)
+  claim fails == (not old @open_requests.has(id) and old @requests.map.size >= capacity)
   claim if succeeds { @open_requests == (old @open_requests).with_entry(id, point) }
   claim if fails { @open_requests == old @open_requests }
   claim @differs_only_in(old self, id)
@@ -185,27 +210,30 @@ pub fn Demand.open(
     if succeeds and listing.since <= (old self).last_version() { not @is_unlisted(id, listing) }
   }
 
-  if @requests.get(id) is some(earlier) {
-    @tree.add(edit tx, earlier.point(), -1)
-  } else if @requests.size() >= capacity {
+  if @requests.map.get(id) is some(earlier) {
+    @tree.add(earlier.point(), -1)
+  } else if @requests.map.size >= capacity {
     fail Full {}
+  } else {
+    if @requests.map.size >= @peak { @tree.tallies.reserve(@tree.spare_rows()) }
+    @peak = max(@peak, @requests.map.size + 1)
+    @freed_id_bytes = max(@freed_id_bytes - id.size, 0)
   }
 
-  @tree.add(edit tx, point, 1)
+  @tree.add(point, 1)
   @requests.put(id, Request(point, owner, @tree.last_version))
   @open_requests = proof_only(@open_requests.with_entry(id, point))
 }
 
-// Fails if the request isn't open, so that nothing is committed. When memory is short, committing a
-// change that removes no row would panic.
-pub fn Demand.close(edit self, edit tx: Tx, id: RequestId) {
+pub fn Demand.close(edit self, id: RequestId) {
   claim fails == not old @open_requests.has(id)
   claim @open_requests == (old @open_requests).without(id)
   claim @differs_only_in(old self, id)
 
-  point = @requests.get(id)?.point() else fail NotOpen {}
-  @tree.add(edit tx, point, -1)
+  point = @requests.map.get(id)?.point() else fail NotOpen {}
+  @tree.add(point, -1)
   @requests.remove(id)
+  @freed_id_bytes = Size.of(@freed_id_bytes + id.size) else panic("those ids were all in memory")
   @open_requests = proof_only(@open_requests.without(id))
 }
 
@@ -223,13 +251,13 @@ pub fn Demand.has_unlisted(self, listing: Listing) -> Bool {
     if @is_unlisted(id, listing) { result }
   }
 
-  @requests.any((_, request) => listing.leaves_out(request))
+  @requests.map.any((_, request) => listing.leaves_out(request))
 }
 
 // Returns up to `most` of the requests that the listing leaves out. It may look at every request.
 pub fn Demand.find_unlisted(self, listing: Listing, most: Size) -> List<RequestId> {
   var found = List<RequestId>()
-  _ = @requests.any((id, request) => {
+  _ = @requests.map.any((id, request) => {
     if listing.leaves_out(request) { found.push(id) }
     found.size >= most
   })
@@ -238,11 +266,11 @@ pub fn Demand.find_unlisted(self, listing: Listing, most: Size) -> List<RequestI
 }
 
 pub fn Demand.is_unlisted(self, id: RequestId, listing: Listing) -> Bool {
-  @requests.get(id) is some(request) and listing.leaves_out(request)
+  @requests.map.get(id) is some(request) and listing.leaves_out(request)
 }
 
 // Like `close`, but fails unless the listing leaves the request out.
-pub fn Demand.close_unlisted(edit self, edit tx: Tx, id: RequestId, listing: Listing) {
+pub fn Demand.close_unlisted(edit self, id: RequestId, listing: Listing) {
   claim succeeds == (old self).is_unlisted(id, listing)
   claim if succeeds { (old self).owner_of(id) == listing.owner }
   claim @open_requests
@@ -250,5 +278,5 @@ pub fn Demand.close_unlisted(edit self, edit tx: Tx, id: RequestId, listing: Lis
   claim @differs_only_in(old self, id)
 
   if not @is_unlisted(id, listing) { fail NotOpen {} }
-  @close(edit tx, id)
+  @close(id)
 }

@@ -1,12 +1,12 @@
 test "a full broker refuses a new request, but still moves and closes those that it has" {
   here = Point { x: 1, y: 2 }
-  var demand = Demand(), tx = Tx.for_test()
-  demand.open(edit tx, "a", here, owner: 0, capacity: 1)
-  expect demand.open(edit tx, "b", here, owner: 0, capacity: 1) fails Full {}
+  var demand = Demand()
+  demand.open("a", here, owner: 0, capacity: 1)
+  expect demand.open("b", here, owner: 0, capacity: 1) fails Full {}
 
-  demand.open(edit tx, "a", Point { x: 3, y: 4 }, owner: 0, capacity: 1)
-  demand.close(edit tx, "a")
-  demand.open(edit tx, "b", here, owner: 0, capacity: 1)
+  demand.open("a", Point { x: 3, y: 4 }, owner: 0, capacity: 1)
+  demand.close("a")
+  demand.open("b", here, owner: 0, capacity: 1)
 }
 
 test "a request is counted where it was last opened, and leaves nothing behind" (
@@ -14,19 +14,19 @@ test "a request is counted where it was last opened, and leaves nothing behind" 
   second: Point,
   level: grid.Level,
 ) {
-  var demand = Demand(), tx = Tx.for_test()
-  demand.open(edit tx, "a", first, owner: 0)
-  demand.open(edit tx, "b", second, owner: 0)
-  demand.open(edit tx, "a", second, owner: 0)
+  var demand = Demand()
+  demand.open("a", first, owner: 0)
+  demand.open("b", second, owner: 0)
+  demand.open("a", second, owner: 0)
   expect demand.count(second.cell_at(level)) == 2
-  expect demand.tree.tallies.size() == max_level + 1
+  expect demand.tree.tallies.map.size == max_level + 1
 
-  demand.close(edit tx, "a")
-  expect demand.close(edit tx, "a") fails NotOpen {}
+  demand.close("a")
+  expect demand.close("a") fails NotOpen {}
   expect demand.count(second.cell_at(level)) == 1
 
-  demand.close(edit tx, "b")
-  expect demand.tree.tallies.is_empty()
+  demand.close("b")
+  expect demand.tree.tallies.map.is_empty()
 }
 
 test "a listing leaves out the requests that its name opened last, and not since it began" (
@@ -34,15 +34,15 @@ test "a listing leaves out the requests that its name opened last, and not since
   mine: Owner,
 ) {
   other = if mine == 0 { 1 } else { mine - 1 }
-  var demand = Demand(), tx = Tx.for_test()
-  demand.open(edit tx, "theirs", point, other)
-  demand.open(edit tx, "won", point, other)
-  for id in ["listed", "lost", "won", "ghost"] { demand.open(edit tx, id, point, mine) }
+  var demand = Demand()
+  demand.open("theirs", point, other)
+  demand.open("won", point, other)
+  for id in ["listed", "lost", "won", "ghost"] { demand.open(id, point, mine) }
 
   listing = demand.begin_listing(mine)
-  demand.open(edit tx, "new", point, mine)
-  demand.open(edit tx, "listed", point, mine)
-  demand.open(edit tx, "lost", point, other)
+  demand.open("new", point, mine)
+  demand.open("listed", point, mine)
+  demand.open("lost", point, other)
   expect demand.count(point.cell_at(max_level)) == 6
   expect demand.find_unlisted(listing, 6).sorted() == ["ghost", "won"]
   expect demand.find_unlisted(listing, 1).size == 1

@@ -1,14 +1,14 @@
 // A connection from the dispatch system, which publishes opened and closed requests.
-import shared_state
 import tasks
 import server/auth_throttle
 import server/config
 import server/listener
-import ./demand { Demand, RequestId, Shared }
+import ./demand { Demand, RequestId }
 import ./grid { Coordinate, Point }
 import ./request { Listing, Owner }
 import ./resync
 import ./sign_ins { Presence, SignIn, SignIns }
+import ./store { Shared }
 import ./wire
 
 pub const options: listener.Options = listener.Options {
@@ -45,14 +45,12 @@ fn parse_command(line: [u8]) -> Command? {
   }
 }
 
-// The event's change was committed, or else it closed a request that wasn't open.
+// The event's change was made, or else it closed a request that wasn't open.
 spec fn was_applied(event: Event) -> Bool {
   match event {
     :open(_, none) => false
-    :open(id, some(point)) =>
-      Demand.open(id: id, point: point) returned _ and shared_state.change returned _
-    :close(id) => Demand.close(id: id) failed _
-      or (Demand.close(id: id) returned _ and shared_state.change returned _)
+    :open(id, some(point)) => Shared.open(id: id, point: point) returned _
+    :close(id) => Shared.close(id: id) failed _ or Shared.close(id: id) returned _
   }
 }
 
@@ -60,19 +58,19 @@ spec fn was_applied(event: Event) -> Bool {
 // applied.
 fn publish(event: Event, owner: Owner) -> Str {
   claim (result == "ok\n") == was_applied(event)
-  claim result == "ok\n" or shared_state.change never returned _
+  claim result == "ok\n" or (Shared.open never returned _ and Shared.close never returned _)
 
   // No other request is touched.
-  claim before Demand.open(id: id, point: point) { event == :open(id, some(point)) }
-  claim before Demand.open(owner: opener) { opener == owner }
-  claim before Demand.close(id: id) { event == :close(id) }
+  claim before Shared.open(id: id, point: point) { event == :open(id, some(point)) }
+  claim before Shared.open(owner: opener) { opener == owner }
+  claim before Shared.close(id: id) { event == :close(id) }
+  claim never uses Shared.close_unlisted
 
   // An event is only refused for the reason that the reply gives.
-  claim before Demand.open(capacity: capacity) { capacity == 1_000_000 }
   claim result
     == if event is :open(_, none) {
       "error off-the-map\n"
-    } else if config.has_memory_for_growth returned false or Demand.open failed _ {
+    } else if Demand.has_memory_for returned false or Shared.open failed _ {
       "error full\n"
     } else {
       "ok\n"
@@ -81,18 +79,10 @@ fn publish(event: Event, owner: Owner) -> Str {
   match event {
     :open(_, none) => return "error off-the-map\n"
     :open(id, some(point)) => {
-      if not config.has_memory_for_growth() { return "error full\n" }
-      shared_state.change(
-        Shared,
-        (demand, tx) => demand.open(edit tx, id, point, owner),
-      ) catch demand.Full(_) {
-        return "error full\n"
-      }
+      if not store.read(demand => demand.has_memory_for(id)) { return "error full\n" }
+      Shared.open(id, point, owner) catch demand.Full(_) { return "error full\n" }
     }
-    :close(id) => shared_state.change(
-      Shared,
-      (demand, tx) => demand.close(edit tx, id),
-    ) catch demand.NotOpen(_) {}  // It may have been sent twice.
+    :close(id) => Shared.close(id) catch demand.NotOpen(_) {}  // It may have been sent twice.
   }
 
   "ok\n"
@@ -116,7 +106,7 @@ fn answer(
       reply
     }
     :sync => {
-      stage = :listing(shared_state.read(Shared, demand => demand.begin_listing(sign_in.owner)))
+      stage = :listing(store.read(demand => demand.begin_listing(sign_in.owner)))
       "syncing\n"
     }
     :commit => match replace(edit stage, :no_sync) {
@@ -175,7 +165,9 @@ fn wait_for_line(edit connection: listener.Connection, sign_in: SignIn) -> Bool 
 // has to publish everything again.
 pub fn handle_connection(edit connection: listener.Connection, tokens: config.Tokens, run_id: Str) {
   // Nothing changes until the client has shown a valid token.
-  claim before shared_state.change { auth_throttle.verify_token_text returned :valid(_) }
+  claim before Shared.open { auth_throttle.verify_token_text returned :valid(_) }
+  claim before Shared.close { auth_throttle.verify_token_text returned :valid(_) }
+  claim before Shared.close_unlisted { auth_throttle.verify_token_text returned :valid(_) }
 
   // A sign-in needs a valid token of that name, and takes effect before it's answered.
   claim before SignIns.add(name) { auth_throttle.verify_token_text returned :valid(name) }

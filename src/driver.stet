@@ -1,17 +1,17 @@
 // A connection from a driver, who subscribes to one view at a time.
-import shared_state
 import tasks
 import server/listener
 import ./allowance { Allowance }
 import ./backlog { Backlog }
 import ./batch { Batch, Heading }
 import ./cover { Limit, max_limit }
-import ./demand { Shared }
+import ./demand
 import ./grid { View, map_size }
 import ./layout { Largest, Picture }
 import ./reporter { Reporter }
 import ./sign_ins
 import ./snapshot { Snapshot, Subscription }
+import ./store { Shared }
 import ./turns { Line }
 import ./wire
 
@@ -69,7 +69,7 @@ fn Feed.is_stale(self) -> Bool {
     and identical(asked, @shown)
     and result == answer
 
-  shared_state.read(Shared, demand => @shown.is_stale(demand))
+  store.read(demand => @shown.is_stale(demand))
 }
 
 // Waits for a turn. Returns the subscription's snapshot at that time, and the batch that takes a
@@ -92,7 +92,7 @@ fn catch_up(
   claim never uses network
 
   turns.wait_for(line, () => {
-    next = shared_state.read(Shared, demand => Snapshot(demand, subscription))
+    next = store.read(demand => Snapshot(demand, subscription))
     batch = Batch(heading, held, next)
     (next, batch)
   })
@@ -213,7 +213,8 @@ fn refuse_line(edit connection: listener.Connection) { connection.send("error ba
 
 pub fn handle_connection(edit connection: listener.Connection) {
   // Nothing that a driver sends can change the requests.
-  claim shared_state.change never called
+  claim Shared.open never called and Shared.close never called
+  claim Shared.close_unlisted never called
 
   // Cells only reach the driver in batches, so the claims below cover all of them.
   claim never uses listener.Connection.send except [

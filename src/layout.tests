@@ -1,12 +1,11 @@
-import shared_state { Tx }
 import ./grid { max_level }
 
 // Sixteen points across, in the map's corner. That's one cell at level 20.
 const corner: View = View { left: 0, top: 0, right: 16, bottom: 16 }
 
 fn demand_at(points: [Point]) -> Demand {
-  var demand = Demand(), tx = Tx.for_test()
-  for i, point in points { demand.open(edit tx, "r{i}", point, owner: 0) }
+  var demand = Demand()
+  for i, point in points { demand.open("r{i}", point, owner: 0) }
   demand
 }
 

@@ -6,20 +6,21 @@
 import cli
 import codec
 import net
-import shared_state
 import tasks
 import server/config
 import server/listener
 import ./allowance { Allowances }
-import ./demand { Shared }
 import ./dispatch
 import ./driver
 import ./sign_ins { SignIns }
+import ./store { Shared }
 import ./turns { Turns }
 import ./wire
 
 // Nothing but a dispatch connection changes the requests.
-claim never uses shared_state.change except [dispatch.handle_connection]
+claim never uses Shared.open except [dispatch.handle_connection]
+claim never uses Shared.close except [dispatch.handle_connection]
+claim never uses Shared.close_unlisted except [dispatch.handle_connection]
 
 data Options is cli.Cli {
   drivers: net.Address,   // where drivers connect
@@ -55,7 +56,7 @@ fn serve_dispatch(address: net.Address, tokens: config.Tokens) {
 fn main() {
   options = cli.read<Options>("broker")
   tokens = config.tokens_from_env("DISPATCH_TOKENS")
-  with Shared = demand.new(),
+  with Shared = store.new(),
       SignIns = sign_ins.new(tokens.names()),
       Turns = turns.new(),
       Allowances = allowance.new() {

@@ -365,6 +365,15 @@ type Ledger {
   incomplete: Set<Name> = Set(),
   in_step: Set<Name> = Set(),
   silent: Set<Name> = Set(),
+  peak_requests: Int = 0,
+  peak_id_bytes: Int = 0,
+}
+
+fn Ledger.id_bytes(self) -> Int { @owners.keys().sum(rider => rider.name.size) }
+
+// Whether closed requests have left room for the rider.
+fn Ledger.has_room_for(self, rider: Rider) -> Bool {
+  @owners.size < @peak_requests and @id_bytes() + rider.name.size <= @peak_id_bytes
 }
 
 fn Ledger.forget_listing(edit self, name: Name) {
@@ -383,6 +392,8 @@ fn Ledger.play(edit self, step: ResyncStep) {
     :open(name, rider) => {
       expect send(name.name, "open {rider} 1 1\n") == "ok\n"
       @owners[rider] = name
+      @peak_requests = max(@peak_requests, @owners.size)
+      @peak_id_bytes = max(@peak_id_bytes, @id_bytes())
       if edit @listings.get(name) is some(listed) { listed.add(rider) }
     }
     :close(name, rider) => {
@@ -394,10 +405,15 @@ fn Ledger.play(edit self, step: ResyncStep) {
     }
     :open_when_full(name, rider) => {
       runtime.simulate_memory_shortage(true)
-      expect send(name.name, "open {rider} 1 1\n") == "error full\n"
+      if @has_room_for(rider) {
+        @play(:open(name, rider))
+      } else {
+        expect send(name.name, "open {rider} 1 1\n") == "error full\n"
+        @incomplete.add(name)
+        @in_step.swap_remove(name)
+      }
+
       runtime.simulate_memory_shortage(false)
-      @incomplete.add(name)
-      @in_step.swap_remove(name)
     }
     :sync(name) => {
       expect send(name.name, "sync\n") == "syncing\n"
@@ -1146,6 +1162,15 @@ test "however far a driver falls behind, at most 4 KB and one batch come before 
 }
 
 // ## When memory is short
+
+test "each close makes room for another request when memory is short" {
+  with_broker(() => {
+    _ = publish("open a 1 1\nopen b 1 1\n")
+    runtime.simulate_memory_shortage(true)
+    expect publish("open c 900 900\nclose a\nopen c 900 900\nopen d 1 1\n")
+      == "error full\nok\nok\nerror full\n"
+  })
+}
 
 test "a view that there's no memory for is refused, after any other reason, and the last stays live" {
   with_broker(() => {

@@ -1,11 +1,10 @@
 // Tells a driver whether the feed is live, once they've asked. It holds no queue, so a driver who
 // falls behind skips to the latest status.
-import shared_state
 import server/listener
 import ./backlog { Backlog }
-import ./demand { Shared }
 import ./sign_ins { SignIns, Status }
 import ./snapshot { Snapshot }
+import ./store
 
 const repeat_interval = 5s
 
@@ -61,7 +60,7 @@ pub fn Reporter.report(
   if not @is_due(status, now) { return }
   if not @owes_answer and not unread.is_short(connection.socket) { return }
   if status is :live(live) and shown is some(snapshot) {
-    if shared_state.read(Shared, demand => snapshot.is_behind(demand, live.resynced_at)) { return }
+    if store.read(demand => snapshot.is_behind(demand, live.resynced_at)) { return }
   }
 
   @said_live = status is :live(_)

@@ -1,10 +1,10 @@
 // Closes the requests that a name has left out of its listing.
-import shared_state
 import tasks
 import server/listener
-import ./demand { Demand, Shared }
+import ./demand { Demand }
 import ./request { Listing }
 import ./sign_ins { SignIn, SignIns }
+import ./store { Shared }
 import ./turns
 
 // This many close in a few milliseconds, and their ids fit in what a task may hold when memory is
@@ -22,9 +22,9 @@ spec fn found_none(listing: Listing) -> Bool { last Demand.has_unlisted(_, listi
 // Returns how many it closed, or none if a later sign-in stopped it.
 pub fn commit(edit connection: listener.Connection, sign_in: SignIn, listing: Listing) -> Int? {
   // It only closes what the listing leaves out, and only while the sign-in is the latest.
-  claim never uses Demand.open
-  claim never uses Demand.close except [Demand.close_unlisted]
-  claim before Demand.close_unlisted(listing: used) {
+  claim never uses Shared.open
+  claim never uses Shared.close
+  claim before Shared.close_unlisted(listing: used) {
     used == listing
       and last SignIns.is_latest(sign_in) returned true
       and after turns.give_way returned _ { SignIns.is_latest(sign_in) returned true }
@@ -55,20 +55,14 @@ pub fn commit(edit connection: listener.Connection, sign_in: SignIn, listing: Li
     if not SignIns.is_latest(sign_in) { return none }
 
     began = Clock.monotonic()
-    if not shared_state.read(Shared, demand => demand.has_unlisted(listing)) {
-      sign_ins.record(sign_in, :removed(shared_state.read(Shared, demand => demand.last_version())))
+    if not store.read(demand => demand.has_unlisted(listing)) {
+      sign_ins.record(sign_in, :removed(store.read(demand => demand.last_version())))
       return removed
     }
 
-    // Each has a change of its own, since one for all of them would take too much memory.
-    ids = shared_state.read(Shared, demand => demand.find_unlisted(listing, slice_size))
+    ids = store.read(demand => demand.find_unlisted(listing, slice_size))
     for id in ids {
-      shared_state.change(
-        Shared,
-        (demand, tx) => demand.close_unlisted(edit tx, id, listing),
-      ) catch demand.NotOpen(_) {
-        continue
-      }
+      Shared.close_unlisted(id, listing) catch demand.NotOpen(_) { continue }
 
       removed += 1
     }

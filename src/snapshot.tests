@@ -1,4 +1,3 @@
-import shared_state { Tx }
 import ./grid { Point }
 
 type Near = Int where 0 <= it < 8
@@ -7,10 +6,9 @@ type Event = open(Rider, Near, Near) | close(Rider)
 type SmallLimit = Int where 1 <= it <= 12
 
 fn apply(edit demand: Demand, event: Event) {
-  var tx = Tx.for_test()
   match event {
-    :open(rider, x, y) => demand.open(edit tx, rider.name, Point { x, y }, owner: 0)
-    :close(rider) => demand.close(edit tx, rider.name) catch _ {}
+    :open(rider, x, y) => demand.open(rider.name, Point { x, y }, owner: 0)
+    :close(rider) => demand.close(rider.name) catch _ {}
   }
 }
 
