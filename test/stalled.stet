@@ -1,0 +1,69 @@
+// Fills the built broker while drivers who have stopped reading hold as much memory as they can.
+// Dispatch has to get its replies and be able to sign in, and a driver who reads keeps their feed.
+import tasks
+import server/listener { Connection }
+import ./broker {
+  connect, expect_reply, fill_from, memory_limit, open_line, read_line, skip_batch,
+  take_every_place,
+}
+
+// Each of these replaces all of a driver's cells, with ones that have the longest names.
+fn pan(id: Int, limit: Int) -> Text {
+  left = 16_000_000 + 64 * id
+  "view {id} {left} 16000000 {left + 64} 16000064 {limit} 1\n"
+}
+
+fn fall_behind(edit driver: Connection, pans: Int, limit: Int) {
+  driver.send(List.filled_by(pans + 1, id => pan(id, limit)).join(""))
+  skip_batch(edit driver)
+}
+
+fn expect_service(edit reader: Connection) {
+  began = Clock.monotonic()
+  socket = connect(broker.dispatch_port())
+  var dispatch = broker.sign_in(socket)
+  if Clock.monotonic() - began > 1s { panic("the sign-in took over a second") }
+
+  closes = List.filled_by(10_000, i => "close r{i}\n")
+  dispatch.send(closes.join(""))
+  for i, _ in closes {
+    broker.expect_line(edit dispatch, "ok") catch _ { panic("dispatch was cut off at close {i}") }
+  }
+
+  reader.send("view 2 0 0 16777216 16777216 64\n")
+  while read_line(edit reader) != "confirmed 2" {}
+}
+
+// Drivers take all but `free_places` of the places, and each does `misbehave`. Returns how many
+// requests then fit, when they're sent `at_once` at a time.
+fn check_crowd<E>(free_places: Size, at_once: Size, misbehave: fn(edit Connection) fails E) -> Int {
+  dispatch_socket = connect(broker.dispatch_port())
+  reader_socket = connect(broker.drivers_port())
+  var dispatch = broker.sign_in(dispatch_socket)
+  var reader = listener.wrap_outgoing(reader_socket.id(), 60s)
+  expect_reply(edit reader, "view 1 0 0 16 16 4", "confirmed 1")
+
+  var sockets = take_every_place()
+  sockets.truncate(sockets.size - free_places)
+  var crowd = sockets.map(socket => listener.wrap_outgoing(socket.id(), 60s))
+  for edit driver in crowd { misbehave(edit driver) }
+  _ = tasks.sleep(30ms * crowd.size)
+
+  filled = fill_from(edit dispatch, 0, open_line, at_once)
+  expect_service(edit reader)
+  filled
+}
+
+fn check_opens_one_at_a_time() {
+  filled = check_crowd(3, 1, driver => fall_behind(edit driver, 3, 4096))
+  if filled < 80_763 * 98 / 100 { panic("only {filled} requests fit") }
+}
+
+fn main() {
+  broker.run([memory_limit("128")], check_opens_one_at_a_time)
+  for limit in [memory_limit("32"), memory_limit("128"), memory_limit("512")] {
+    broker.run([limit], () => {
+      _ = check_crowd(0, 5000, driver => fall_behind(edit driver, 40, 4096))
+    })
+  }
+}
