@@ -1,5 +1,6 @@
 // Fills the built broker while drivers who have stopped reading hold as much memory as they can.
 // Dispatch has to get its replies and be able to sign in, and a driver who reads keeps their feed.
+import random
 import tasks
 import server/listener { Connection }
 import ./broker {
@@ -16,6 +17,20 @@ fn pan(id: Int, limit: Int) -> Text {
 fn fall_behind(edit driver: Connection, pans: Int, limit: Int) {
   driver.send(List.filled_by(pans + 1, id => pan(id, limit)).join(""))
   skip_batch(edit driver)
+}
+
+// Every way for a driver to hold memory: in cells, in a batch, or in the connection's buffers.
+type Habit = listen | pan | flood_bad_views | flood_statuses
+
+fn Habit.play(self, edit driver: Connection, limit: Int) {
+  fall_behind(edit driver, if self is :pan { 40 } else { 0 }, limit)
+  line = match self {
+    :listen | :pan => return
+    :flood_bad_views => "view 1 0 0 0 0 1\n"
+    :flood_statuses => "status\n"
+  }
+
+  _ = Net.write_some(driver.socket, line.repeat(100_000))
 }
 
 fn expect_service(edit reader: Connection) {
@@ -59,7 +74,26 @@ fn check_opens_one_at_a_time() {
   if filled < 80_763 * 98 / 100 { panic("only {filled} requests fit") }
 }
 
+// At most of these, the requests' last step goes far past 70%.
+const megabyte_limits: List<Literal> = ["16", "18", "20", "30", "34", "40", "46"]
+
+fn check_mixed_crowds() {
+  var rng = random.new(1)
+  for size in megabyte_limits {
+    for favorite in Habit.all {
+      Log.line("at {size} MB, most drivers {favorite.name}")
+      broker.run([memory_limit(size)], () => {
+        _ = check_crowd(0, 5000, driver => {
+          habit = if rng.below(4) > 0 { favorite } else { Habit.all[rng.below(Habit.all.size)] }
+          habit.play(edit driver, [64, 256, 1024, 4096, 4096, 4096][rng.below(6)])
+        })
+      })
+    }
+  }
+}
+
 fn main() {
+  check_mixed_crowds()
   broker.run([memory_limit("128")], check_opens_one_at_a_time)
   for limit in [memory_limit("32"), memory_limit("128"), memory_limit("512")] {
     broker.run([limit], () => {
