@@ -1,6 +1,9 @@
 # Notes
 
 ## Open questions
+- May a driver who reads, with a limit up to 64, be dropped if that's the only way to keep rule 17? The
+  ticket wants both kept. For now rule 17 wins over one who is 64 KB behind, or whose limit was larger
+  in the last ten seconds, once no driver with a large limit is left. README.md has the details.
 - What should a view get if its LARGEST takes more cells than its LIMIT, as `view 1 0 0 16 16 4 1`
   does? The ticket says to split "until none is larger", which would break rule 2 and often rule 10,
   and it gives no reason to refuse. So for now those rules win: the view is confirmed, and some of its
@@ -26,6 +29,7 @@
 14. None of my cells is larger than my view's LARGEST, if my limit has enough cells for that.
 15. The same view line and requests always give me the same cells, however I got there.
 16. Once riders have left, there's room for new ones, without a restart.
+17. No driver can get the dispatch system cut off, or keep it from signing in.
 
 ## Other rules
 - Cells that are larger than LARGEST are split first, from the largest down. Next is any cell with room

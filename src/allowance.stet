@@ -10,7 +10,7 @@ const working_bytes = 4 << 20
 
 // Up to this limit a driver's task stays under 64 KB, which the runtime allows when it's nearly
 // full.
-const small_limit = 64
+pub const small_limit = 64
 
 pub shared port Allowances = Ledger { total, add }
 

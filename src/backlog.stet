@@ -3,7 +3,7 @@
 import net
 import server/listener
 
-const max_bytes = 4096
+pub const max_bytes = 4096
 
 pub type Backlog { timeout: Duration, bytes: Int = 0, unchanged_since: MonotonicTime }
 

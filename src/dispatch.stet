@@ -3,6 +3,7 @@ import tasks
 import server/auth_throttle
 import server/config
 import server/listener
+import ./crowding
 import ./demand { Demand, RequestId }
 import ./grid { Coordinate, Point }
 import ./request { Listing, Owner }
@@ -243,6 +244,7 @@ pub fn handle_connection(edit connection: listener.Connection, tokens: config.To
     reply = answer(edit connection, sign_in, edit stage, command) else break
     sign_ins.record(sign_in, :answered)
     connection.send(reply)
+    crowding.relieve()
   }
 
   connection.send("error replaced\n")

@@ -5,6 +5,7 @@ import ./allowance { Allowance }
 import ./backlog { Backlog }
 import ./batch { Batch, Heading }
 import ./cover { Limit, max_limit }
+import ./crowding { Seat }
 import ./demand
 import ./grid { View, map_size }
 import ./layout { Largest, Picture }
@@ -284,6 +285,8 @@ pub fn handle_connection(edit connection: listener.Connection) {
     last Snapshot.new returned latest and identical(batch.next, latest)
   }
 
+  crowding.relieve()
+  seat = Seat(connection.socket)
   var feed: Feed? = none, room = Allowance(), reporter = Reporter()
   loop {
     invariant if feed is some(current) {
@@ -302,10 +305,12 @@ pub fn handle_connection(edit connection: listener.Connection) {
           continue
         }
 
+        seat.set_cells(room.cells)
         held = feed.take()?.shown.picture else Picture()
         feed = confirm(edit connection, subscription, held)
         room.trim_to(subscription.limit)   // Until now, the batch may have held the old cells.
         connection.idle_timeout = forever  // A driver may only listen from now on.
+        seat.set_cells(room.cells)
       }
       :bad_view(id) => refuse_view(edit connection, id, "bad-view")
       :bad_limit(id) => refuse_view(edit connection, id, "bad-limit")

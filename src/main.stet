@@ -10,6 +10,7 @@ import tasks
 import server/config
 import server/listener
 import ./allowance { Allowances }
+import ./crowding { Seats }
 import ./dispatch
 import ./driver
 import ./sign_ins { SignIns }
@@ -59,6 +60,7 @@ fn main() {
   with Shared = store.new(),
       SignIns = sign_ins.new(tokens.names()),
       Turns = turns.new(),
+      Seats = crowding.new(),
       Allowances = allowance.new() {
     _ = tasks.all(
       () => serve_drivers(options.drivers),

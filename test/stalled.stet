@@ -19,13 +19,18 @@ fn fall_behind(edit driver: Connection, pans: Int, limit: Int) {
   skip_batch(edit driver)
 }
 
-// Every way for a driver to hold memory: in cells, in a batch, or in the connection's buffers.
-type Habit = listen | pan | flood_bad_views | flood_statuses
+// Every way for a driver to hold memory: in cells, in a batch, just freed, or in the connection's
+// buffers.
+type Habit = listen | pan | lower_limit | flood_bad_views | flood_statuses
 
 fn Habit.play(self, edit driver: Connection, limit: Int) {
   fall_behind(edit driver, if self is :pan { 40 } else { 0 }, limit)
   line = match self {
     :listen | :pan => return
+    :lower_limit => {
+      driver.send(pan(1, 64))
+      return skip_batch(edit driver)
+    }
     :flood_bad_views => "view 1 0 0 0 0 1\n"
     :flood_statuses => "status\n"
   }
@@ -92,7 +97,19 @@ fn check_mixed_crowds() {
   }
 }
 
+// Until the broker has to drop them, drivers with large limits keep their feeds too.
+fn check_listeners_are_kept() {
+  sockets = take_every_place()
+  var crowd = sockets.map(socket => listener.wrap_outgoing(socket.id(), 60s))
+  for edit driver in crowd[..50] { fall_behind(edit driver, 0, 4096) }
+  socket = connect(broker.dispatch_port())
+  var dispatch = broker.sign_in(socket)
+  _ = fill_from(edit dispatch, 0, open_line)
+  for edit driver in crowd { expect_reply(edit driver, "status", "status stale") }
+}
+
 fn main() {
+  broker.run([memory_limit("128")], check_listeners_are_kept)
   check_mixed_crowds()
   broker.run([memory_limit("128")], check_opens_one_at_a_time)
   for limit in [memory_limit("32"), memory_limit("128"), memory_limit("512")] {
