@@ -1275,6 +1275,38 @@ test "a driver who leaves their updates unread for over a minute is dropped" {
 
 // ## Starting and stopping
 
+// Starts a broker with this value of DISPATCH_TOKENS, and passes on its exit codes and all that it
+// prints.
+fn with_tokens(tokens: Str, scenario: fn([Int], Str)) {
+  setting = "DISPATCH_TOKENS={tokens}"
+  settings: List<Str> = ["--drivers", "127.0.0.1:8090", "--dispatch", "127.0.0.1:9000", setting]
+  scenarios.run(main, autostart: false, settings: settings, () => {
+    since = checkpoint()
+    start([])
+    wait(1s)
+    scenario(since.exit_codes(), since.log_lines().join("\n") + since.output())
+  })
+}
+
+test "the broker doesn't start without a token, or with one that could never sign in" {
+  tokens = each(
+    "hq:{token},east:01234567 89abcdef",
+    `{"01234567 89abcdef":"east"}`,
+    "east:{"x".repeat(252)}",
+    `{}`,
+  )
+  with_tokens(tokens, (exit_codes, log) => {
+    expect exit_codes == [2]
+    expect log.contains("east") == tokens.contains("east")
+    expect not ["01234567", "89abcdef", "xxxx", "listening"].any(word => log.contains(word))
+  })
+}
+
+test "a token may have 251 bytes" {
+  longest = "x".repeat(251)
+  with_tokens("hq:{longest}", (_, _) => { _ = sign_in("dispatch", longest) })
+}
+
 test "the run id changes only when the broker restarts" {
   with_broker(() => {
     first = sign_in("dispatch")
