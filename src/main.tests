@@ -1,4 +1,5 @@
 // These tests run the real main on a simulated network and clock.
+import json
 import net
 import runtime
 import tasks
@@ -1305,6 +1306,23 @@ test "the broker doesn't start without a token, or with one that could never sig
 test "a token may have 251 bytes" {
   longest = "x".repeat(251)
   with_tokens("hq:{longest}", (_, _) => { _ = sign_in("dispatch", longest) })
+}
+
+type Padding = Int where 220 <= it <= 240
+
+test "the broker starts just if its token can sign in" (middle: Char, padding: Padding) {
+  secret = "{token}{each(middle, ' ', '\t', ':')}{"x".repeat(padding)}"
+  listed = each("east:{secret}", json.encode(Map.of_pairs([(secret, "east")])))
+  with_tokens(listed, (exit_codes, log) => {
+    expect not log.contains(token)
+    if exit_codes.is_empty() {
+      _ = sign_in("dispatch", secret)
+    } else {
+      expect exit_codes == [2]
+      expect secret.size > 251
+        or not secret.bytes.all(b => b.is_letter() or b.is_digit() or b == ':')
+    }
+  })
 }
 
 test "the run id changes only when the broker restarts" {
