@@ -12,6 +12,7 @@ import server/listener
 import ./allowance { Allowances }
 import ./crowding { Seats }
 import ./dispatch
+import ./dispatch_tokens
 import ./driver
 import ./sign_ins { SignIns }
 import ./store { Shared }
@@ -56,7 +57,7 @@ fn serve_dispatch(address: net.Address, tokens: config.Tokens) {
 // The exit code is 2 for a bad setting, and 1 for any other failure.
 fn main() {
   options = cli.read<Options>("broker")
-  tokens = config.tokens_from_env("DISPATCH_TOKENS")
+  tokens = dispatch_tokens.read()
   with Shared = store.new(),
       SignIns = sign_ins.new(tokens.names()),
       Turns = turns.new(),

@@ -1305,7 +1305,10 @@ test "the broker doesn't start without a token, or with one that could never sig
 
 test "a token may have 251 bytes" {
   longest = "x".repeat(251)
-  with_tokens("hq:{longest}", (_, _) => { _ = sign_in("dispatch", longest) })
+  with_tokens("hq:{longest}", (exit_codes, _) => {
+    expect exit_codes.is_empty()
+    _ = sign_in("dispatch", longest)
+  })
 }
 
 type Padding = Int where 220 <= it <= 240
