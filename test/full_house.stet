@@ -1,6 +1,7 @@
 // Takes every place that the built broker has for a driver, and has all but one of them hold as
 // much memory as they can. While the requests take a quarter of the memory, nobody may be cut off.
 import exec
+import net
 import random
 import tasks
 import server/listener { Connection }
@@ -41,7 +42,24 @@ fn check_full_house(requests: Int) {
   for edit driver in slow { read_every_batch(edit driver) }
 }
 
+// As many drivers fit as README.md says, and no more.
+fn check_places(expected: Size) {
+  var sockets = List<net.Conn>()
+  for i in 0..=expected {
+    socket = connect(broker.drivers_port())
+    var driver = listener.wrap_outgoing(socket.id(), 60s)
+    reply = if i < expected { "confirmed 1" } else { "error too-many-connections" }
+    broker.expect_reply(edit driver, "view 1 0 0 16 16 64", reply)
+    sockets.push(socket)
+  }
+}
+
 fn main() {
+  places: List<(Literal, Size)> = [("64", 32), ("128", 64), ("180", 90), ("512", 256), ("600", 344)]
+  for (size, count) in places {
+    broker.run([broker.memory_limit(size)], () => check_places(count))
+  }
+
   for size in megabyte_limits {
     megabytes = size.to_int() else panic("{size} isn't a number")
     limit = exec.EnvVar { name: "STET_MEMORY", value: "{size}M" }
