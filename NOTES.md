@@ -58,8 +58,9 @@
   such drivers would fit.
 - A replaced connection that isn't reading keeps its place on the dispatch port until it reads its
   last replies, or until its minute is up.
-- A `commit` that has begun runs to its end even if dispatch hangs up, but the name is out of step
-  from the hang-up. A shutdown stops it.
+- A `commit` that has begun runs to its end even if dispatch hangs up. A shutdown stops it.
+- A hang-up behind unread lines may go unnoticed while that connection's `commit` runs and those lines
+  are dealt with. The feed is stale within a second after that, or else within a second of the hang-up.
 - A name that's already silent when its `commit` begins stays silent until that `commit` is answered.
 - While drivers are waiting for their turns, a `commit` takes at most half of the broker's time.
 - `status live` waits for the update that has to come before it, and so do the driver's later lines.

@@ -125,6 +125,60 @@ fn check_hang_up_during_commit() {
   expect_status("stale")
 }
 
+// TCP holds this hang-up back behind the opens, so the feed may be live until they're dealt with.
+fn check_hang_up_behind_opens(was_live: Bool) {
+  socket = connect(broker.dispatch_port())
+  var dispatch = broker.sign_in(socket)
+  if was_live {
+    begin_empty_commit(edit dispatch)
+    expect_line(edit dispatch, "removed 0")
+  }
+
+  broker.publish_all(edit dispatch, 0, 500_000, broker.open_line)
+  driver_socket = connect(broker.drivers_port())
+  var driver = listener.wrap_outgoing(driver_socket.id(), 60s)
+  broker.expect_reply(edit driver, "status", if was_live { "status live" } else { "status stale" })
+  driver.send("view 1 0 0 16777216 16777216 1\n")
+  broker.expect_reply(edit dispatch, "sync", "syncing")
+  dispatch.send("commit\n" + List.filled_by(30_000, i => "{broker.open_line(i)}\n").join(""))
+  _ = take socket
+
+  // This ends at a status that's only a repeat, since it comes well after the last change.
+  var last_change = Clock.monotonic(), is_live = was_live
+  loop {
+    line = read_line(edit driver)
+    if not line.starts_with("status") {
+      last_change = Clock.monotonic()
+    } else if Clock.monotonic() - last_change <= 1s {
+      is_live = line == "status live"
+    } else {
+      if is_live or line != "status stale" { panic("the feed stayed live after a hang-up") }
+      return
+    }
+  }
+}
+
+fn check_abandoned_commit_is_never_live() {
+  socket = connect(broker.dispatch_port())
+  driver_socket = connect(broker.drivers_port())
+  var dispatch = broker.sign_in(socket), driver = listener.wrap_outgoing(driver_socket.id(), 60s)
+  broker.expect_reply(edit driver, "status", "status stale")
+  open_ghosts(edit dispatch)
+  driver.send("view 1 0 0 16777216 16777216 1\n")
+  skip_batch(edit driver)
+  begin_empty_commit(edit dispatch)
+  _ = take socket
+  var is_empty = false
+  loop {
+    match read_line(edit driver) {
+      "status live" => panic("the feed turned live after dispatch had hung up")
+      "count 0/0/0=0" => is_empty = true
+      "status stale" if is_empty => return
+      else => {}
+    }
+  }
+}
+
 // The commit comes in the pause after an update, which a scene's writes are too slow for.
 fn check_batch_comes_first() {
   socket = connect(broker.dispatch_port())
@@ -170,6 +224,8 @@ fn main() {
   broker.run([], check_others_carry_on, has_east: true)
   broker.run([], check_sign_in_stops_commit)
   broker.run([], check_hang_up_during_commit)
+  for was_live in [true, false] { broker.run([], () => check_hang_up_behind_opens(was_live)) }
+  broker.run([], check_abandoned_commit_is_never_live)
   broker.run([], check_batch_comes_first)
   for limit in broker.tight_memory_limits + ["180M"] {
     broker.run([exec.EnvVar { name: "STET_MEMORY", value: "{limit}" }], check_full_broker)
