@@ -4,10 +4,6 @@
 - May a driver who reads, with a limit up to 64, be dropped if that's the only way to keep rule 17? The
   ticket wants both kept. For now rule 17 wins over one who is 64 KB behind, or whose limit was larger
   in the last ten seconds, once no driver with a large limit is left. README.md has the details.
-- What should a view get if its LARGEST takes more cells than its LIMIT, as `view 1 0 0 16 16 4 1`
-  does? The ticket says to split "until none is larger", which would break rule 2 and often rule 10,
-  and it gives no reason to refuse. So for now those rules win: the view is confirmed, and some of its
-  cells are larger than LARGEST. The driver isn't told, but can see it from the cells' levels.
 
 ## Rules that always hold
 1. Every point of my view is in one of my cells, and no two of my cells overlap.
@@ -35,6 +31,8 @@
 - Cells that are larger than LARGEST are split first, from the largest down. Next is any cell with room
   for the whole view in a quarter of it. After that, and to break a tie, the highest count goes first,
   then the larger cell, and then the first in reading order.
+- A view whose LARGEST takes more cells than its LIMIT is confirmed, and split from the largest down
+  as far as LIMIT allows.
 - A cell at the view's edge is ranked by all of its riders, even those out of view.
 - A split that would pass the limit, or make cells too small, is skipped, and others are still tried.
   An empty cell is only split for its size. So a driver may have fewer cells than their limit.
