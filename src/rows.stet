@@ -13,6 +13,7 @@ const index_bytes = 8
 // When memory is short, a Map's rows grow by an eighth, except that they double up to this size.
 const doubling_bytes = 1 << 20
 
+// A table this small isn't worth shrinking.
 const least_room = 1024
 
 pub type Count = Int where 0 <= it <= 1 << 50
@@ -31,6 +32,7 @@ pub fn Rows.put<K: Key + Copy + Owned, V>(edit self, key: read K, take row: V) {
 
 pub fn Rows.remove(edit self, key: read K) {
   _ = @map.swap_remove(key)
+  if @map.is_empty() and @room > least_room { @shrink() }
 
   // From a power of two it grows back by the same steps as at first, so as many rows will fit
   // again.
@@ -44,6 +46,10 @@ fn Rows.try_shrink(edit self) {
   if (@room - @map.size) * (row_bytes + index_bytes) < limit / 10 { return }
   copy_bytes = @map.size * (row_bytes + index_bytes)
   _reserved = runtime.reserve(copy_bytes, is_lasting: false) else return
+  @shrink()
+}
+
+fn Rows.shrink(edit self) {
   @map.shrink_to_fit()
   @room = @map.size
 }
