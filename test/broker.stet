@@ -1,16 +1,7 @@
-// What the scripts share: starting the built broker, and talking to it in lines.
+// What the scripts share: starting the built broker, and filling it with requests or drivers.
 import exec
-import net
 import random
-import settings
-import server/listener { Connection }
-
-const token: Literal = "0123456789abcdef"
-pub const east_token: Literal = "fedcba9876543210"
-
-pub fn drivers_port() -> net.Port { settings.port("PORT") else panic("PORT isn't set") }
-
-pub fn dispatch_port() -> net.Port { drivers_port() + 1 }
+import ./client { Client, connect_driver, dispatch_port, drivers_port, east_token, hq_token }
 
 // Runs `work` while the broker is listening, and then expects it to stop cleanly. Its names are
 // `hq`, and perhaps `east`.
@@ -25,9 +16,9 @@ pub fn run<E>(variables: [exec.EnvVar], work: fn() fails E, has_east: Bool = fal
   var environment = copy variables
   environment.push(
     if has_east {
-      exec.EnvVar { name: "DISPATCH_TOKENS", value: "hq:{token},east:{east_token}" }
+      exec.EnvVar { name: "DISPATCH_TOKENS", value: "hq:{hq_token},east:{east_token}" }
     } else {
-      exec.EnvVar { name: "DISPATCH_TOKENS", value: "hq:{token}" }
+      exec.EnvVar { name: "DISPATCH_TOKENS", value: "hq:{hq_token}" }
     }
   )
   start = exec.Start { output: :pipe, error: :inherit, settings: environment }
@@ -42,37 +33,11 @@ pub fn run<E>(variables: [exec.EnvVar], work: fn() fails E, has_east: Bool = fal
   if exec.stop(broker, :term, 10s) is not :exited(0) { panic("the broker didn't stop cleanly") }
 }
 
-pub fn connect(port: net.Port) -> net.Conn { net.connect("127.0.0.1", port) }
-
-pub fn sign_in(socket: net.Conn, secret: Str = token) -> Connection {
-  var dispatch = listener.wrap_outgoing(socket.id(), 60s)
-  dispatch.send("auth {secret}\n")
-  if not read_line(edit dispatch).starts_with("ready ") { panic("the token was refused") }
-  dispatch
-}
-
-pub fn read_line(edit connection: Connection) -> Text { connection.read_line(1 << 20).utf8_lossy() }
-
-pub fn expect_line(edit connection: Connection, expected: Str) {
-  line = read_line(edit connection)
-  if line != expected { panic("expected {expected}, but got {line}") }
-}
-
-pub fn expect_reply(edit connection: Connection, line: Str, reply: Str) {
-  connection.send("{line}\n")
-  expect_line(edit connection, reply)
-}
-
-pub fn skip_batch(edit driver: Connection) {
-  while read_line(edit driver) != "end" {}
-}
-
 pub fn expect_total(total: Int) {
-  socket = connect(drivers_port())
-  var driver = listener.wrap_outgoing(socket.id(), 60s)
+  var driver = connect_driver()
   driver.send("view 1 0 0 16777216 16777216 1\n")
-  expect_line(edit driver, "confirmed 1")
-  expect_line(edit driver, "add 0/0/0={total}")
+  driver.expect_line("confirmed 1")
+  driver.expect_line("add 0/0/0={total}")
 }
 
 // Memory grows in jumps. At a few limits, the last jump goes so far that the state refuses any
@@ -85,7 +50,7 @@ pub const tight_memory_limits: List<Literal> = [
 pub const batch_size = 500
 
 // Opens requests all over the map until one is refused, and returns the ids that got `ok`.
-pub fn fill(edit dispatch: Connection) -> List<Text> {
+pub fn fill(edit dispatch: Client) -> List<Text> {
   var rng = random.new(1), opened = List<Text>(), sent = 0
   while opened.size == sent {
     ids = List.filled_by(batch_size, i => "r{sent + i}")
@@ -93,7 +58,7 @@ pub fn fill(edit dispatch: Connection) -> List<Text> {
     sent += batch_size
     if sent > 200_000 { panic("the broker never said that it was full") }
     for id in ids {
-      match read_line(edit dispatch) {
+      match dispatch.read_line() {
         "ok" => opened.push(id)
         "error full" => {}
         else => panic("{id} got an unknown reply")
@@ -110,18 +75,18 @@ pub fn open_line(i: Int) -> Text {
 }
 
 // Publishes an event for each number in `first..end`, and expects `ok` for all of them.
-pub fn publish_all(edit dispatch: Connection, first: Int, end: Int, event: fn(Int) -> Text) {
+pub fn publish_all(edit dispatch: Client, first: Int, end: Int, event: fn(Int) -> Text) {
   for start in first..end by batch_size {
     events = List.filled_by(min(batch_size, end - start), i => "{event(start + i)}\n")
     dispatch.send(events.join(""))
-    for _ in events { expect_line(edit dispatch, "ok") }
+    for _ in events { dispatch.expect_line("ok") }
   }
 }
 
 // Publishes an open for each number from `first` on, `at_once` at a time, and returns the first
 // number that gets `error full`.
 pub fn fill_from(
-  edit dispatch: Connection,
+  edit dispatch: Client,
   first: Int,
   open: fn(Int) -> Text,
   at_once: Size = batch_size,
@@ -131,7 +96,7 @@ pub fn fill_from(
     dispatch.send(List.filled_by(at_once, i => "{open(start + i)}\n").join(""))
     var refused: Int? = none
     for i in start..start + at_once {
-      match read_line(edit dispatch) catch _ { panic("dispatch was cut off at open {i}") } {
+      match dispatch.read_line() catch _ { panic("dispatch was cut off at open {i}") } {
         "ok" => {}
         "error full" => refused = refused else i
         else => panic("open {i} got an unknown reply")
@@ -148,13 +113,12 @@ pub fn memory_limit(megabytes: Literal) -> exec.EnvVar {
 }
 
 // Connects drivers until the broker has no place for another.
-pub fn take_every_place() -> List<net.Conn> {
-  var sockets = List<net.Conn>()
+pub fn take_every_place() -> List<Client> {
+  var drivers = List<Client>()
   loop {
-    socket = connect(drivers_port())
-    var driver = listener.wrap_outgoing(socket.id(), 60s)
+    var driver = connect_driver()
     driver.send("view 0 0 0 0 0 1\n")
-    if read_line(edit driver) == "error too-many-connections" { return sockets }
-    sockets.push(socket)
+    if driver.read_line() == "error too-many-connections" { return drivers }
+    drivers.push(driver)
   }
 }

@@ -1,39 +1,36 @@
 // Takes every place that the built broker has for a driver, and has all but one of them hold as
 // much memory as they can. While the requests take a quarter of the memory, nobody may be cut off.
 import exec
-import net
 import random
 import tasks
-import server/listener { Connection }
-import ./broker { connect, expect_line, read_line, take_every_place }
+import ./broker { take_every_place }
+import ./client { Client, connect_driver, sign_in }
 
 const megabyte_limits: List<Literal> = ["128", "90", "64", "48", "32"]
 const requests_per_megabyte = 150
 const last_view = 8
 
 // A driver holds the most while a batch that replaces all of their cells is waiting to be read.
-fn pan_without_reading(edit driver: Connection) {
+fn pan_without_reading(edit driver: Client) {
   for id in 1..=last_view {
     left = (id % 2) << 23
     driver.send("view {id} {left} 0 {left + (1 << 23)} 16777216 4096\n")
   }
 }
 
-fn read_every_batch(edit driver: Connection) {
-  while read_line(edit driver) != "confirmed {last_view}" {}
-  while read_line(edit driver) != "end" {}
+fn read_every_batch(edit driver: Client) {
+  while driver.read_line() != "confirmed {last_view}" {}
+  while driver.read_line() != "end" {}
 }
 
 fn check_full_house(requests: Int) {
-  socket = connect(broker.dispatch_port())
-  var dispatch = broker.sign_in(socket), rng = random.new(1)
+  var dispatch = sign_in(), rng = random.new(1)
   for i in 0..requests {
     dispatch.send("open r{i} {rng.below(1 << 24)} {rng.below(1 << 24)}\n")
-    expect_line(edit dispatch, "ok")
+    dispatch.expect_line("ok")
   }
 
-  sockets = take_every_place()
-  var slow = sockets.map(place => listener.wrap_outgoing(place.id(), 60s))
+  var slow = take_every_place()
   var quick = slow.pop() else panic("no driver was let in")
   for edit driver in slow { pan_without_reading(edit driver) }
   _ = tasks.sleep(30ms * slow.size)
@@ -44,13 +41,12 @@ fn check_full_house(requests: Int) {
 
 // As many drivers fit as README.md says, and no more.
 fn check_places(expected: Size) {
-  var sockets = List<net.Conn>()
+  var drivers = List<Client>()
   for i in 0..=expected {
-    socket = connect(broker.drivers_port())
-    var driver = listener.wrap_outgoing(socket.id(), 60s)
+    var driver = connect_driver()
     reply = if i < expected { "confirmed 1" } else { "error too-many-connections" }
-    broker.expect_reply(edit driver, "view 1 0 0 16 16 64", reply)
-    sockets.push(socket)
+    driver.expect_reply("view 1 0 0 16 16 64", reply)
+    drivers.push(driver)
   }
 }
 

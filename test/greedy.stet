@@ -1,8 +1,8 @@
 // Has a few drivers pan without a pause at the largest limit, while many others wait for an update.
 // A scene can't show who is held up, since work takes no time there.
 import tasks
-import server/listener { Connection }
-import ./broker { connect, expect_line, skip_batch }
+import ./broker
+import ./client { connect_driver, sign_in }
 
 const crowd_size = 400
 const largest_view = "view 1 1 1 16777216 16777216 4096\n"
@@ -14,24 +14,21 @@ fn time_of<E>(work: fn() fails E) -> Duration {
 }
 
 fn check_greedy_drivers() {
-  dispatch_socket = connect(broker.dispatch_port())
-  var dispatch = broker.sign_in(dispatch_socket)
+  var dispatch = sign_in()
   dispatch.send(List.filled_by(1000, i => "open r{i} {i * 16_001} {i * 7_919 + 1}\n").join(""))
-  for _ in 0..1000 { expect_line(edit dispatch, "ok") }
+  for _ in 0..1000 { dispatch.expect_line("ok") }
 
-  sockets = List.filled_by(crowd_size, _ => connect(broker.drivers_port()))
-  var crowd = sockets.map(socket => listener.wrap_outgoing(socket.id(), 60s))
+  var crowd = List.filled_by(crowd_size, _ => connect_driver())
   for edit driver in crowd {
     driver.send("view 1 0 0 1 1 1\n")
-    skip_batch(edit driver)
+    driver.skip_batch()
   }
 
   // The crowd's updates are tiny, so all of them should take far less than this.
-  greedy_sockets = List.filled_by(3, _ => connect(broker.drivers_port()))
-  var greedy = greedy_sockets.map(socket => listener.wrap_outgoing(socket.id(), 60s))
+  var greedy = List.filled_by(3, _ => connect_driver())
   allowed = time_of(() => {
     greedy[0].send(largest_view.repeat(crowd_size / 4))
-    for _ in 0..crowd_size / 4 { skip_batch(edit greedy[0]) }
+    for _ in 0..crowd_size / 4 { greedy[0].skip_batch() }
   })
 
   for edit driver in greedy { driver.send(largest_view.repeat(2000)) }
@@ -42,9 +39,9 @@ fn check_greedy_drivers() {
     _ = tasks.sleep(200ms)
     best = min(best, time_of(() => {
       dispatch.send("open corner{round} 0 0\n")
-      expect_line(edit dispatch, "ok")
+      dispatch.expect_line("ok")
       for edit driver in crowd {
-        for line in ["update 1", "count 24/0/0={round}", "end"] { expect_line(edit driver, line) }
+        for line in ["update 1", "count 24/0/0={round}", "end"] { driver.expect_line(line) }
       }
     }))
   }

@@ -1,8 +1,8 @@
 // Takes the built broker through a peak of each kind, at many memory limits. Whichever riders
 // leave, and whoever comes next, there has to be room for them.
 import random
-import server/listener
-import ./broker { connect, expect_reply, fill_from, memory_limit, open_line, publish_all }
+import ./broker { fill_from, memory_limit, open_line, publish_all }
+import ./client { connect_driver, sign_in }
 
 // These take very different amounts of memory, for their ids and for their cells.
 type Crowd = spread | pairs | city | rank
@@ -36,8 +36,7 @@ fn Leavers.number(self, i: Int, filled: Int) -> Int {
 }
 
 fn check_peak(crowd: Crowd, leavers: Leavers, next: Crowd) {
-  socket = connect(broker.dispatch_port())
-  var dispatch = broker.sign_in(socket)
+  var dispatch = sign_in()
   filled = fill_from(edit dispatch, 0, i => crowd.open(i))
   publish_all(edit dispatch, 0, filled / 10, i => "close {crowd.id(leavers.number(i, filled))}")
 
@@ -45,14 +44,13 @@ fn check_peak(crowd: Crowd, leavers: Leavers, next: Crowd) {
   publish_all(edit dispatch, filled, filled + 20, i => next.open(i))
 
   // Once most have gone, drivers can have the room too.
-  expect_reply(edit dispatch, "sync", "syncing")
+  dispatch.expect_reply("sync", "syncing")
   publish_all(edit dispatch, filled, filled + 20, i => next.open(i))
   dispatch.send("commit\n")
-  if not broker.read_line(edit dispatch).starts_with("removed ") { panic("the commit was refused") }
+  if not dispatch.read_line().starts_with("removed ") { panic("the commit was refused") }
   broker.expect_total(20)
-  driver_socket = connect(broker.drivers_port())
-  var driver = listener.wrap_outgoing(driver_socket.id(), 60s)
-  expect_reply(edit driver, "view 1 0 0 16 16 4096", "confirmed 1")
+  var driver = connect_driver()
+  driver.expect_reply("view 1 0 0 16 16 4096", "confirmed 1")
 
   again = fill_from(edit dispatch, 0, i => crowd.open(i))
   if again < filled * 95 / 100 { panic("{filled} requests fit at first, and then {again}") }

@@ -2,8 +2,8 @@
 // else told that it's full, and nobody may be cut off.
 import exec
 import tasks
-import server/listener { Connection }
-import ./broker { connect, expect_line, fill, read_line, skip_batch, take_every_place }
+import ./broker { fill, take_every_place }
+import ./client { Client, connect_driver, sign_in }
 
 const whole_map = "0 0 16777216 16777216"
 const halves: List<Text> = ["0 0 8388608 16777216", "8388608 0 16777216 16777216"]
@@ -18,48 +18,45 @@ const far_corners: List<Text> = [
 const megabyte_limits: List<Literal> = ["16", "20", "32", "48", "64"]
 
 // Returns whether the view was confirmed, and not refused as `full`.
-fn ask(edit driver: Connection, view: Str, limit: Int) -> Bool {
+fn ask(edit driver: Client, view: Str, limit: Int) -> Bool {
   driver.send("view 1 {view} {limit}\n")
   loop {
-    heading = read_line(edit driver) catch _ { panic("a driver was cut off at a limit of {limit}") }
+    heading = driver.read_line() catch _ { panic("a driver was cut off at a limit of {limit}") }
     if heading == "refused 1 full" { return false }
     if heading is not "confirmed 1" | "update 1" { panic("a view got {heading}") }
-    skip_batch(edit driver)
+    driver.skip_batch()
     if heading == "confirmed 1" { return true }
   }
 }
 
-fn expect_confirmed(edit driver: Connection, view: Str, limit: Int) {
+fn expect_confirmed(edit driver: Client, view: Str, limit: Int) {
   if not ask(edit driver, view, limit) { panic("a limit of {limit} was refused") }
 }
 
 fn check_crowd_at_full_broker() {
-  first_socket = connect(broker.drivers_port())
-  var first = listener.wrap_outgoing(first_socket.id(), 60s)
+  var first = connect_driver()
   expect_confirmed(edit first, whole_map, 64)
-  dispatch_socket = connect(broker.dispatch_port())
-  var dispatch = broker.sign_in(dispatch_socket)
+  var dispatch = sign_in()
   opened = fill(edit dispatch)
   expect_confirmed(edit first, whole_map, 64)  // This reads the updates so far.
 
-  sockets = List.filled_by(80, _ => connect(broker.drivers_port()))
-  var drivers = sockets.map(socket => listener.wrap_outgoing(socket.id(), 60s))
+  var drivers = List.filled_by(80, _ => connect_driver())
   for edit driver in drivers {
     if not ask(edit driver, whole_map, 4096) { expect_confirmed(edit driver, whole_map, 64) }
   }
 
   drivers.push(first)
   dispatch.send("close {opened[0]}\n")
-  expect_line(edit dispatch, "ok")
+  dispatch.expect_line("ok")
   for edit driver in drivers {
-    expect_line(edit driver, "update 1")
-    skip_batch(edit driver)
+    driver.expect_line("update 1")
+    driver.skip_batch()
   }
 }
 
 // Returns the largest of a few limits that's confirmed. The view is one point, so it takes almost
 // no memory until the driver pans.
-fn ask_for_most(edit driver: Connection) -> Int {
+fn ask_for_most(edit driver: Client) -> Int {
   for limit in [4096, 2048, 1024, 512, 256, 128] {
     if ask(edit driver, "0 0 1 1", limit) { return limit }
   }
@@ -71,16 +68,14 @@ fn ask_for_most(edit driver: Connection) -> Int {
 // Drivers in every place get the most that they can, and then all hold as much memory as that
 // allows.
 fn check_every_place(percent_kept: Int, views: [Text], largest: Str) {
-  dispatch_socket = connect(broker.dispatch_port())
-  var dispatch = broker.sign_in(dispatch_socket)
+  var dispatch = sign_in()
   opened = fill(edit dispatch)
   for ids in opened[opened.size * percent_kept / 100..].chunks(broker.batch_size) {
     dispatch.send(ids.map(id => "close {id}\n").join(""))
-    for _ in ids { expect_line(edit dispatch, "ok") }
+    for _ in ids { dispatch.expect_line("ok") }
   }
 
-  sockets = take_every_place()
-  var drivers = sockets.map(socket => listener.wrap_outgoing(socket.id(), 60s))
+  var drivers = take_every_place()
   var limits = List<Int>()
   for edit driver in drivers { limits.push(ask_for_most(edit driver)) }
 
@@ -94,8 +89,8 @@ fn check_every_place(percent_kept: Int, views: [Text], largest: Str) {
   _ = tasks.sleep(20ms * drivers.size)
   for edit driver in drivers {
     for _ in 0..pans {
-      expect_line(edit driver, "confirmed 1") catch _ { panic("a driver was cut off in a pan") }
-      skip_batch(edit driver)
+      driver.expect_line("confirmed 1") catch _ { panic("a driver was cut off in a pan") }
+      driver.skip_batch()
     }
   }
 }
@@ -103,22 +98,20 @@ fn check_every_place(percent_kept: Int, views: [Text], largest: Str) {
 // Drivers are refused once their limits add up to too much, even before they hold any cells.
 // They're let in when another lowers their limit, or leaves.
 fn check_room_is_given_back() {
-  dispatch_socket = connect(broker.dispatch_port())
-  var dispatch = broker.sign_in(dispatch_socket)
+  var dispatch = sign_in()
   for i in 0..4000 {
     dispatch.send("open r{i} {i * 1001} {i * 1003}\n")
-    expect_line(edit dispatch, "ok")
+    dispatch.expect_line("ok")
   }
 
-  var sockets = take_every_place()
-  var drivers = sockets.map(socket => listener.wrap_outgoing(socket.id(), 60s))
+  var drivers = take_every_place()
   var served = 0
   while served < drivers.size and ask(edit drivers[served], "0 0 1 1", 4096) { served += 1 }
   if not 2 <= served < drivers.size { panic("{served} of {drivers.size} drivers were served") }
 
   expect_confirmed(edit drivers[0], "0 0 1 1", 1)
   expect_confirmed(edit drivers[served], "0 0 1 1", 4096)
-  _ = sockets.remove(1)
+  _ = drivers.remove(1)
   _ = tasks.sleep(1s)
   expect_confirmed(edit drivers[0], "0 0 1 1", 4096)
 }

@@ -3,12 +3,12 @@
 import exec
 import random
 import tasks
-import server/listener { Connection }
-import ./broker { batch_size, connect, expect_line, expect_total, fill, read_line, skip_batch }
+import ./broker { batch_size, expect_total, fill }
+import ./client { Client, connect_driver, sign_in }
 
 const ghosts = 200_000
 
-fn open_ghosts(edit dispatch: Connection) {
+fn open_ghosts(edit dispatch: Client) {
   var rng = random.new(1)
   for first in 0..ghosts by batch_size {
     events = List.filled_by(
@@ -16,54 +16,52 @@ fn open_ghosts(edit dispatch: Connection) {
       i => "open r{first + i} {rng.below(1 << 24)} {rng.below(1 << 24)}\n",
     )
     dispatch.send(events.join(""))
-    for _ in events { expect_line(edit dispatch, "ok") }
+    for _ in events { dispatch.expect_line("ok") }
   }
 }
 
-fn begin_empty_commit(edit dispatch: Connection) {
+fn begin_empty_commit(edit dispatch: Client) {
   dispatch.send("sync\ncommit\n")
-  expect_line(edit dispatch, "syncing")
+  dispatch.expect_line("syncing")
 }
 
-fn expect_prompt<E>(what: Str, work: fn() fails E) {
+fn expect_prompt<R: Any, E>(what: Str, work: fn() -> R fails E) -> R {
   began = Clock.monotonic()
-  work()
+  result = work()
   if Clock.monotonic() - began > 1s { panic("{what} took over a second") }
+  result
 }
 
 // Pans and opens new requests until the map has only those. Returns how many there are.
-fn pan_and_open(edit driver: Connection, edit east: Connection) -> Int {
+fn pan_and_open(edit driver: Client, edit east: Client) -> Int {
   var opened = 0
   loop {
     opened += 1
     expect_prompt("an open", () => {
       east.send("open east{opened} 1 1\n")
-      expect_line(edit east, "ok")
+      east.expect_line("ok")
     })
 
     // The second view is of the whole map, so its batch has the total.
     expect_prompt("a pan", () => {
       driver.send("view 1 0 0 16 16 1\nview 2 0 0 16777216 16777216 1\n")
-      while read_line(edit driver) != "confirmed 2" {}
+      while driver.read_line() != "confirmed 2" {}
     })
 
-    total = read_line(edit driver).cut('=').1?.to_int() else panic("the batch has no count")
-    skip_batch(edit driver)
+    total = driver.read_line().cut('=').1?.to_int() else panic("the batch has no count")
+    driver.skip_batch()
     if total < opened { panic("the commit closed another name's request") }
     if total == opened { return opened }
   }
 }
 
 fn check_others_carry_on() {
-  hq_socket = connect(broker.dispatch_port())
-  east_socket = connect(broker.dispatch_port())
-  driver_socket = connect(broker.drivers_port())
-  var hq = broker.sign_in(hq_socket), east = broker.sign_in(east_socket, broker.east_token)
-  var driver = listener.wrap_outgoing(driver_socket.id(), 60s)
+  var hq = sign_in(), east = sign_in(client.east_token)
+  var driver = connect_driver()
   open_ghosts(edit hq)
   begin_empty_commit(edit hq)
   opened = pan_and_open(edit driver, edit east)
-  expect_line(edit hq, "removed {ghosts}")
+  hq.expect_line("removed {ghosts}")
   if opened < 10 {
     panic("only {opened} opens and pans got in during the commit")
   }
@@ -72,51 +70,45 @@ fn check_others_carry_on() {
 }
 
 fn check_sign_in_stops_commit() {
-  first_socket = connect(broker.dispatch_port())
-  var first = broker.sign_in(first_socket)
+  var first = sign_in()
   open_ghosts(edit first)
   begin_empty_commit(edit first)
-  second_socket = connect(broker.dispatch_port())
-  expect_prompt("a sign-in", () => { _ = broker.sign_in(second_socket) })
+  _second = expect_prompt("a sign-in", () => sign_in())
 
-  driver_socket = connect(broker.drivers_port())
-  var driver = listener.wrap_outgoing(driver_socket.id(), 60s)
+  var driver = connect_driver()
   driver.send("view 1 0 0 16777216 16777216 1\n")
-  skip_batch(edit driver)
-  expect_line(edit first, "error replaced")
+  driver.skip_batch()
+  first.expect_line("error replaced")
 
   // Any update would come before this second confirmation, and any change inside it.
   _ = tasks.sleep(1s)
   driver.send("view 2 0 0 16777216 16777216 1\n")
-  expect_line(edit driver, "confirmed 2")
-  expect_line(edit driver, "end")
+  driver.expect_line("confirmed 2")
+  driver.expect_line("end")
 }
 
 fn expect_status(status: Str) {
-  socket = connect(broker.drivers_port())
-  var driver = listener.wrap_outgoing(socket.id(), 60s)
+  var driver = connect_driver()
   driver.send("status\n")
-  expect_line(edit driver, "status {status}")
+  driver.expect_line("status {status}")
 }
 
 fn check_hang_up_during_commit() {
-  socket = connect(broker.dispatch_port())
-  var dispatch = broker.sign_in(socket)
+  var dispatch = sign_in()
   begin_empty_commit(edit dispatch)
-  expect_line(edit dispatch, "removed 0")
+  dispatch.expect_line("removed 0")
   open_ghosts(edit dispatch)
-  driver_socket = connect(broker.drivers_port())
-  var driver = listener.wrap_outgoing(driver_socket.id(), 60s)
+  var driver = connect_driver()
   driver.send("view 1 0 0 16777216 16777216 1\nstatus\n")
-  skip_batch(edit driver)
-  expect_line(edit driver, "status live")
+  driver.skip_batch()
+  driver.expect_line("status live")
 
   // The feed turns stale before the last ghost goes, and the commit still finishes.
   begin_empty_commit(edit dispatch)
-  _ = take socket
+  _ = take dispatch
   var is_stale = false
   loop {
-    line = read_line(edit driver)
+    line = driver.read_line()
     if line.starts_with("status") { is_stale = line == "status stale" }
     if line == "count 0/0/0=0" { break }
   }
@@ -127,26 +119,24 @@ fn check_hang_up_during_commit() {
 
 // TCP holds this hang-up back behind the opens, so the feed may be live until they're dealt with.
 fn check_hang_up_behind_opens(was_live: Bool) {
-  socket = connect(broker.dispatch_port())
-  var dispatch = broker.sign_in(socket)
+  var dispatch = sign_in()
   if was_live {
     begin_empty_commit(edit dispatch)
-    expect_line(edit dispatch, "removed 0")
+    dispatch.expect_line("removed 0")
   }
 
   broker.publish_all(edit dispatch, 0, 500_000, broker.open_line)
-  driver_socket = connect(broker.drivers_port())
-  var driver = listener.wrap_outgoing(driver_socket.id(), 60s)
-  broker.expect_reply(edit driver, "status", if was_live { "status live" } else { "status stale" })
+  var driver = connect_driver()
+  driver.expect_reply("status", if was_live { "status live" } else { "status stale" })
   driver.send("view 1 0 0 16777216 16777216 1\n")
-  broker.expect_reply(edit dispatch, "sync", "syncing")
+  dispatch.expect_reply("sync", "syncing")
   dispatch.send("commit\n" + List.filled_by(30_000, i => "{broker.open_line(i)}\n").join(""))
-  _ = take socket
+  _ = take dispatch
 
   // This ends at a status that's only a repeat, since it comes well after the last change.
   var last_change = Clock.monotonic(), is_live = was_live
   loop {
-    line = read_line(edit driver)
+    line = driver.read_line()
     if not line.starts_with("status") {
       last_change = Clock.monotonic()
     } else if Clock.monotonic() - last_change <= 1s {
@@ -159,18 +149,16 @@ fn check_hang_up_behind_opens(was_live: Bool) {
 }
 
 fn check_abandoned_commit_is_never_live() {
-  socket = connect(broker.dispatch_port())
-  driver_socket = connect(broker.drivers_port())
-  var dispatch = broker.sign_in(socket), driver = listener.wrap_outgoing(driver_socket.id(), 60s)
-  broker.expect_reply(edit driver, "status", "status stale")
+  var dispatch = sign_in(), driver = connect_driver()
+  driver.expect_reply("status", "status stale")
   open_ghosts(edit dispatch)
   driver.send("view 1 0 0 16777216 16777216 1\n")
-  skip_batch(edit driver)
+  driver.skip_batch()
   begin_empty_commit(edit dispatch)
-  _ = take socket
+  _ = take dispatch
   var is_empty = false
   loop {
-    match read_line(edit driver) {
+    match driver.read_line() {
       "status live" => panic("the feed turned live after dispatch had hung up")
       "count 0/0/0=0" => is_empty = true
       "status stale" if is_empty => return
@@ -181,42 +169,35 @@ fn check_abandoned_commit_is_never_live() {
 
 // The commit comes in the pause after an update, which a scene's writes are too slow for.
 fn check_batch_comes_first() {
-  socket = connect(broker.dispatch_port())
-  driver_socket = connect(broker.drivers_port())
-  var dispatch = broker.sign_in(socket), driver = listener.wrap_outgoing(driver_socket.id(), 60s)
+  var dispatch = sign_in(), driver = connect_driver()
   driver.send("view 1 0 0 16 16 1\nstatus\n")
-  for line in ["confirmed 1", "add 20/0/0=0", "end", "status stale"] {
-    expect_line(edit driver, line)
-  }
+  for line in ["confirmed 1", "add 20/0/0=0", "end", "status stale"] { driver.expect_line(line) }
 
   dispatch.send("open ghost 1 1\n")
-  for line in ["update 1", "count 20/0/0=1", "end"] { expect_line(edit driver, line) }
+  for line in ["update 1", "count 20/0/0=1", "end"] { driver.expect_line(line) }
   dispatch.send("sync\ncommit\n")
-  for line in ["update 1", "count 20/0/0=0", "end", "status live"] {
-    expect_line(edit driver, line)
-  }
+  for line in ["update 1", "count 20/0/0=0", "end", "status live"] { driver.expect_line(line) }
 }
 
 fn check_full_broker() {
-  socket = connect(broker.dispatch_port())
-  var dispatch = broker.sign_in(socket)
+  var dispatch = sign_in()
   begin_empty_commit(edit dispatch)
-  expect_line(edit dispatch, "removed 0")
+  dispatch.expect_line("removed 0")
   expect_status("live")
 
   dispatch.send("sync\n")
-  expect_line(edit dispatch, "syncing")
+  dispatch.expect_line("syncing")
   opened = fill(edit dispatch)
   expect_status("stale")
   dispatch.send("commit\n")
-  expect_line(edit dispatch, "error incomplete")
+  dispatch.expect_line("error incomplete")
   expect_total(opened.size)
 
   begin_empty_commit(edit dispatch)
-  expect_line(edit dispatch, "removed {opened.size}")
+  dispatch.expect_line("removed {opened.size}")
   expect_status("live")
   dispatch.send("open ann 3 3\n")
-  expect_line(edit dispatch, "ok")
+  dispatch.expect_line("ok")
   expect_total(1)
 }
 

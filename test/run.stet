@@ -1,24 +1,24 @@
 // Runs the built broker at its largest sizes, on real sockets: a million open requests, and more
 // drivers at the largest limit than it can update ten times a second.
-import server/listener { Connection }
-import ./broker { connect, expect_line, read_line }
+import ./broker
+import ./client { Client, connect_driver, sign_in }
 
 const side = 1000  // There's one rider at each point of a square this wide.
 const limit = 4096
 
 // Publishes an event for each point in a row.
-fn publish_row(edit dispatch: Connection, event: fn(Int) -> Text) {
+fn publish_row(edit dispatch: Client, event: fn(Int) -> Text) {
   dispatch.send(List.filled_by(side, x => event(x)).join(""))
-  for _ in 0..side { expect_line(edit dispatch, "ok") }
+  for _ in 0..side { dispatch.expect_line("ok") }
 }
 
 fn number(word: Str) -> Int { word.to_int() else panic("{word} isn't a number") }
 
 // Applies what a driver is sent, up to the end of the batch that confirms the view `id`.
-fn read_until_confirmed(edit driver: Connection, edit cells: Map<Text, Int>, id: Int) {
+fn read_until_confirmed(edit driver: Client, edit cells: Map<Text, Int>, id: Int) {
   var is_confirmed = false
   loop {
-    line = read_line(edit driver)
+    line = driver.read_line()
     match line.words().list() {
       ["confirmed", word] => is_confirmed = number(word) == id
       ["update", _] => {}
@@ -46,14 +46,12 @@ fn check_cells(cells: Map<Text, Int>, first_row: Int) {
 }
 
 fn check_largest_sizes() {
-  dispatch_socket = connect(broker.dispatch_port())
-  var dispatch = broker.sign_in(dispatch_socket)
+  var dispatch = sign_in()
   for y in 0..side { publish_row(edit dispatch, x => "open r{x}-{y} {x} {y}\n") }
   dispatch.send("open one-too-many 0 0\n")
-  expect_line(edit dispatch, "error full")
+  dispatch.expect_line("error full")
 
-  sockets = List.filled_by(100, _ => connect(broker.drivers_port()))
-  var drivers = sockets.map(socket => listener.wrap_outgoing(socket.id(), 60s))
+  var drivers = List.filled_by(100, _ => connect_driver())
   var pictures = List.filled(drivers.size, Map<Text, Int>())
   for i in 0..drivers.size {
     drivers[i].send("view 1 0 0 {side} {side} {limit}\n")
@@ -81,12 +79,12 @@ fn check_largest_sizes() {
   }
 
   // A listing of the last row leaves out all the others.
-  _ = take sockets
+  _ = take drivers
   dispatch.send("sync\n")
-  expect_line(edit dispatch, "syncing")
+  dispatch.expect_line("syncing")
   publish_row(edit dispatch, x => "open r{x}-{side - 1} {x} {side - 1}\n")
   dispatch.send("commit\n")
-  expect_line(edit dispatch, "removed {side * (side - 31)}")
+  dispatch.expect_line("removed {side * (side - 31)}")
   broker.expect_total(side)
 }
 

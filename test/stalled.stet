@@ -2,11 +2,8 @@
 // Dispatch has to get its replies and be able to sign in, and a driver who reads keeps their feed.
 import random
 import tasks
-import server/listener { Connection }
-import ./broker {
-  connect, expect_reply, fill_from, memory_limit, open_line, read_line, skip_batch,
-  take_every_place,
-}
+import ./broker { fill_from, memory_limit, open_line, take_every_place }
+import ./client { Client, connect_driver, sign_in }
 
 // Each of these replaces all of a driver's cells, with ones that have the longest names.
 fn pan(id: Int, limit: Int) -> Text {
@@ -14,22 +11,22 @@ fn pan(id: Int, limit: Int) -> Text {
   "view {id} {left} 16000000 {left + 64} 16000064 {limit} 1\n"
 }
 
-fn fall_behind(edit driver: Connection, pans: Int, limit: Int) {
+fn fall_behind(edit driver: Client, pans: Int, limit: Int) {
   driver.send(List.filled_by(pans + 1, id => pan(id, limit)).join(""))
-  skip_batch(edit driver)
+  driver.skip_batch()
 }
 
 // Every way for a driver to hold memory: in cells, in a batch, just freed, or in the connection's
 // buffers.
 type Habit = listen | pan | lower_limit | flood_bad_views | flood_statuses
 
-fn Habit.play(self, edit driver: Connection, limit: Int) {
+fn Habit.play(self, edit driver: Client, limit: Int) {
   fall_behind(edit driver, if self is :pan { 40 } else { 0 }, limit)
   line = match self {
     :listen | :pan => return
     :lower_limit => {
       driver.send(pan(1, 64))
-      return skip_batch(edit driver)
+      return driver.skip_batch()
     }
     :flood_bad_views => "view 1 0 0 0 0 1\n"
     :flood_statuses => "status\n"
@@ -38,34 +35,30 @@ fn Habit.play(self, edit driver: Connection, limit: Int) {
   _ = Net.write_some(driver.socket, line.repeat(100_000))
 }
 
-fn expect_service(edit reader: Connection) {
+fn expect_service(edit reader: Client) {
   began = Clock.monotonic()
-  socket = connect(broker.dispatch_port())
-  var dispatch = broker.sign_in(socket)
+  var dispatch = sign_in()
   if Clock.monotonic() - began > 1s { panic("the sign-in took over a second") }
 
   closes = List.filled_by(10_000, i => "close r{i}\n")
   dispatch.send(closes.join(""))
   for i, _ in closes {
-    broker.expect_line(edit dispatch, "ok") catch _ { panic("dispatch was cut off at close {i}") }
+    dispatch.expect_line("ok") catch _ { panic("dispatch was cut off at close {i}") }
   }
 
   reader.send("view 2 0 0 16777216 16777216 64\n")
-  while read_line(edit reader) != "confirmed 2" {}
+  while reader.read_line() != "confirmed 2" {}
 }
 
 // Drivers take all but `free_places` of the places, and each does `misbehave`. Returns how many
 // requests then fit, when they're sent `at_once` at a time.
-fn check_crowd<E>(free_places: Size, at_once: Size, misbehave: fn(edit Connection) fails E) -> Int {
-  dispatch_socket = connect(broker.dispatch_port())
-  reader_socket = connect(broker.drivers_port())
-  var dispatch = broker.sign_in(dispatch_socket)
-  var reader = listener.wrap_outgoing(reader_socket.id(), 60s)
-  expect_reply(edit reader, "view 1 0 0 16 16 4", "confirmed 1")
+fn check_crowd<E>(free_places: Size, at_once: Size, misbehave: fn(edit Client) fails E) -> Int {
+  var dispatch = sign_in()
+  var reader = connect_driver()
+  reader.expect_reply("view 1 0 0 16 16 4", "confirmed 1")
 
-  var sockets = take_every_place()
-  sockets.truncate(sockets.size - free_places)
-  var crowd = sockets.map(socket => listener.wrap_outgoing(socket.id(), 60s))
+  var crowd = take_every_place()
+  crowd.truncate(crowd.size - free_places)
   for edit driver in crowd { misbehave(edit driver) }
   _ = tasks.sleep(30ms * crowd.size)
 
@@ -99,13 +92,11 @@ fn check_mixed_crowds() {
 
 // Until the broker has to drop them, drivers with large limits keep their feeds too.
 fn check_listeners_are_kept() {
-  sockets = take_every_place()
-  var crowd = sockets.map(socket => listener.wrap_outgoing(socket.id(), 60s))
+  var crowd = take_every_place()
   for edit driver in crowd[..50] { fall_behind(edit driver, 0, 4096) }
-  socket = connect(broker.dispatch_port())
-  var dispatch = broker.sign_in(socket)
+  var dispatch = sign_in()
   _ = fill_from(edit dispatch, 0, open_line)
-  for edit driver in crowd { expect_reply(edit driver, "status", "status stale") }
+  for edit driver in crowd { driver.expect_reply("status", "status stale") }
 }
 
 fn main() {
