@@ -1,6 +1,5 @@
 // What the scripts share: starting the built broker, and filling it with requests or drivers.
 import exec
-import random
 import ./client { Client, connect_driver, dispatch_port, drivers_port, east_token, hq_token }
 
 // Runs `work` while the broker is listening, and then expects it to stop cleanly. Its names are
@@ -35,8 +34,7 @@ pub fn run<E>(variables: [exec.EnvVar], work: fn() fails E, has_east: Bool = fal
 
 pub fn expect_total(total: Int) {
   var driver = connect_driver()
-  driver.send("view 1 0 0 16777216 16777216 1\n")
-  driver.expect_line("confirmed 1")
+  driver.expect_reply("view 1 0 0 16777216 16777216 1", "confirmed 1")
   driver.expect_line("add 0/0/0={total}")
 }
 
@@ -47,63 +45,58 @@ pub const tight_memory_limits: List<Literal> = [
   "16M", "24M", "30M", "31M", "32M", "33M", "34M", "35M", "36M",
 ]
 
-pub const batch_size = 500
-
-// Opens requests all over the map until one is refused, and returns the ids that got `ok`.
-pub fn fill(edit dispatch: Client) -> List<Text> {
-  var rng = random.new(1), opened = List<Text>(), sent = 0
-  while opened.size == sent {
-    ids = List.filled_by(batch_size, i => "r{sent + i}")
-    dispatch.send(ids.map(id => "open {id} {rng.below(1 << 24)} {rng.below(1 << 24)}\n").join(""))
-    sent += batch_size
-    if sent > 200_000 { panic("the broker never said that it was full") }
-    for id in ids {
-      match dispatch.read_line() {
-        "ok" => opened.push(id)
-        "error full" => {}
-        else => panic("{id} got an unknown reply")
-      }
-    }
-  }
-
-  opened
-}
-
-// The `i`th open of a filling. These are spread over the whole map.
+// The usual event for a request's number. These are spread over the whole map.
 pub fn open_line(i: Int) -> Text {
   "open r{i} {i * 7_368_787 % (1 << 24)} {i * i * 104_729 % (1 << 24)}"
 }
 
-// Publishes an event for each number in `first..end`, and expects `ok` for all of them.
-pub fn publish_all(edit dispatch: Client, first: Int, end: Int, event: fn(Int) -> Text) {
-  for start in first..end by batch_size {
-    events = List.filled_by(min(batch_size, end - start), i => "{event(start + i)}\n")
-    dispatch.send(events.join(""))
-    for _ in events { dispatch.expect_line("ok") }
+pub fn close_line(i: Int) -> Text { "close r{i}" }
+
+const usual_at_once = 500
+
+// Sends the event for each number in `first..end` in one write, and returns their replies.
+fn pipeline(edit dispatch: Client, first: Int, end: Int, event: fn(Int) -> Text) -> List<Text> {
+  dispatch.send(List.filled_by(end - first, i => "{event(first + i)}\n").join(""))
+  List.filled_by(end - first, i => {
+    dispatch.read_line() catch _ { panic("dispatch was cut off at `{event(first + i)}`") }
+  })
+}
+
+// Publishes the event for each number in `first..end`, and expects `ok` for all of them.
+pub fn publish_all(
+  edit dispatch: Client,
+  first: Int,
+  end: Int,
+  event: fn(Int) -> Text,
+  at_once: Size = usual_at_once,
+) {
+  for start in first..end by at_once {
+    for i, reply in pipeline(edit dispatch, start, min(start + at_once, end), event) {
+      if reply != "ok" { panic("`{event(start + i)}` got {reply}") }
+    }
   }
 }
 
-// Publishes an open for each number from `first` on, `at_once` at a time, and returns the first
-// number that gets `error full`.
-pub fn fill_from(
+// `opened` has each number that got `ok`, which may include some in the write after
+// `first_refused`.
+pub data Filling { first_refused: Int, opened: List<Int> }
+
+// Publishes the open for each number from `first` on, until one gets `error full`.
+pub fn fill(
   edit dispatch: Client,
-  first: Int,
-  open: fn(Int) -> Text,
-  at_once: Size = batch_size,
-) -> Int {
-  var start = first
+  first: Int = 0,
+  open: fn(Int) -> Text = open_line,
+  at_once: Size = usual_at_once,
+) -> Filling {
+  var start = first, opened = List<Int>()
   loop {
-    dispatch.send(List.filled_by(at_once, i => "{open(start + i)}\n").join(""))
-    var refused: Int? = none
-    for i in start..start + at_once {
-      match dispatch.read_line() catch _ { panic("dispatch was cut off at open {i}") } {
-        "ok" => {}
-        "error full" => refused = refused else i
-        else => panic("open {i} got an unknown reply")
-      }
+    replies = pipeline(edit dispatch, start, start + at_once, open)
+    for i, reply in replies {
+      if reply is not "ok" | "error full" { panic("`{open(start + i)}` got {reply}") }
+      if reply == "ok" { opened.push(start + i) }
     }
 
-    if refused is some(i) { return i }
+    if replies.find("error full") is some(i) { return Filling { first_refused: start + i, opened } }
     start += at_once
   }
 }

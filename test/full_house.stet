@@ -1,9 +1,8 @@
 // Takes every place that the built broker has for a driver, and has all but one of them hold as
 // much memory as they can. While the requests take a quarter of the memory, nobody may be cut off.
 import exec
-import random
 import tasks
-import ./broker { take_every_place }
+import ./broker { open_line, publish_all, take_every_place }
 import ./client { Client, connect_driver, sign_in }
 
 const megabyte_limits: List<Literal> = ["128", "90", "64", "48", "32"]
@@ -24,11 +23,8 @@ fn read_every_batch(edit driver: Client) {
 }
 
 fn check_full_house(requests: Int) {
-  var dispatch = sign_in(), rng = random.new(1)
-  for i in 0..requests {
-    dispatch.send("open r{i} {rng.below(1 << 24)} {rng.below(1 << 24)}\n")
-    dispatch.expect_line("ok")
-  }
+  var dispatch = sign_in()
+  publish_all(edit dispatch, 0, requests, open_line)
 
   var slow = take_every_place()
   var quick = slow.pop() else panic("no driver was let in")

@@ -15,8 +15,7 @@ fn time_of<E>(work: fn() fails E) -> Duration {
 
 fn check_greedy_drivers() {
   var dispatch = sign_in()
-  dispatch.send(List.filled_by(1000, i => "open r{i} {i * 16_001} {i * 7_919 + 1}\n").join(""))
-  for _ in 0..1000 { dispatch.expect_line("ok") }
+  broker.publish_all(edit dispatch, 0, 1000, i => "open r{i} {i * 16_001} {i * 7_919 + 1}")
 
   var crowd = List.filled_by(crowd_size, _ => connect_driver())
   for edit driver in crowd {
@@ -38,8 +37,7 @@ fn check_greedy_drivers() {
   for round in 1..=5 {
     _ = tasks.sleep(200ms)
     best = min(best, time_of(() => {
-      dispatch.send("open corner{round} 0 0\n")
-      dispatch.expect_line("ok")
+      dispatch.expect_reply("open corner{round} 0 0", "ok")
       for edit driver in crowd {
         for line in ["update 1", "count 24/0/0={round}", "end"] { driver.expect_line(line) }
       }

@@ -1,7 +1,7 @@
 // Takes the built broker through a peak of each kind, at many memory limits. Whichever riders
 // leave, and whoever comes next, there has to be room for them.
 import random
-import ./broker { fill_from, memory_limit, open_line, publish_all }
+import ./broker { fill, memory_limit, open_line, publish_all }
 import ./client { connect_driver, sign_in }
 
 // These take very different amounts of memory, for their ids and for their cells.
@@ -37,7 +37,7 @@ fn Leavers.number(self, i: Int, filled: Int) -> Int {
 
 fn check_peak(crowd: Crowd, leavers: Leavers, next: Crowd) {
   var dispatch = sign_in()
-  filled = fill_from(edit dispatch, 0, i => crowd.open(i))
+  filled = fill(edit dispatch, 0, i => crowd.open(i)).first_refused
   publish_all(edit dispatch, 0, filled / 10, i => "close {crowd.id(leavers.number(i, filled))}")
 
   // Even the smallest tenth took the room of this many, wherever they are.
@@ -52,7 +52,7 @@ fn check_peak(crowd: Crowd, leavers: Leavers, next: Crowd) {
   var driver = connect_driver()
   driver.expect_reply("view 1 0 0 16 16 4096", "confirmed 1")
 
-  again = fill_from(edit dispatch, 0, i => crowd.open(i))
+  again = fill(edit dispatch, 0, i => crowd.open(i)).first_refused
   if again < filled * 95 / 100 { panic("{filled} requests fit at first, and then {again}") }
 }
 

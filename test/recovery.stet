@@ -1,17 +1,13 @@
 // Fills the built broker's memory, and then closes requests. Their room has to be usable again.
-import ./broker { expect_total, fill_from, memory_limit, open_line, publish_all }
+import ./broker { close_line, expect_total, fill, memory_limit, open_line, publish_all }
 import ./client { Client, connect_driver, sign_in }
-
-fn close_all(edit dispatch: Client, first: Int, end: Int) {
-  publish_all(edit dispatch, first, end, i => "close r{i}")
-}
 
 fn check_one_left(usual_capacity: Int) {
   var dispatch = sign_in()
-  filled = fill_from(edit dispatch, 0, open_line)
+  filled = fill(edit dispatch).first_refused
   if filled < usual_capacity * 98 / 100 { panic("only {filled} of {usual_capacity} requests fit") }
 
-  close_all(edit dispatch, 1, filled)
+  publish_all(edit dispatch, 1, filled, close_line)
   dispatch.expect_reply("open ann 3 3", "ok")
   dispatch.expect_reply("sync", "syncing")
   dispatch.expect_reply("open r0 0 0", "ok")
@@ -26,27 +22,27 @@ fn check_one_left(usual_capacity: Int) {
 
 fn check_most_left() {
   var dispatch = sign_in()
-  filled = fill_from(edit dispatch, 0, open_line)
-  close_all(edit dispatch, 115_000, filled)
+  filled = fill(edit dispatch).first_refused
+  publish_all(edit dispatch, 115_000, filled, close_line)
   dispatch.expect_reply("open ann 3 3", "ok")
   dispatch.expect_reply("open r0 5 5", "ok")
 
-  close_all(edit dispatch, 64_000, 115_000)
+  publish_all(edit dispatch, 64_000, 115_000, close_line)
   publish_all(edit dispatch, 64_000, 120_000, open_line)
   expect_total(120_001)
-  _ = fill_from(edit dispatch, 120_000, open_line)
+  _ = fill(edit dispatch, first: 120_000)
 }
 
 fn check_empty_listings() {
   var hq = sign_in(), east = sign_in(client.east_token)
   east.expect_reply("open e 1 1", "ok")
-  first = fill_from(edit hq, 0, open_line)
+  first = fill(edit hq).first_refused
   var filled = first
   for _ in 0..3 {
     hq.expect_reply("sync", "syncing")
     hq.expect_reply("commit", "removed {filled}")
     east.expect_reply("open bo 3 3", "ok")
-    filled = fill_from(edit hq, 0, open_line)
+    filled = fill(edit hq).first_refused
     if filled < first * 95 / 100 { panic("{first} requests fit at first, and then {filled}") }
   }
 }

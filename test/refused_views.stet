@@ -2,7 +2,7 @@
 // else told that it's full, and nobody may be cut off.
 import exec
 import tasks
-import ./broker { fill, take_every_place }
+import ./broker { close_line, fill, publish_all, take_every_place }
 import ./client { Client, connect_driver, sign_in }
 
 const whole_map = "0 0 16777216 16777216"
@@ -37,7 +37,7 @@ fn check_crowd_at_full_broker() {
   var first = connect_driver()
   expect_confirmed(edit first, whole_map, 64)
   var dispatch = sign_in()
-  opened = fill(edit dispatch)
+  opened = fill(edit dispatch).opened
   expect_confirmed(edit first, whole_map, 64)  // This reads the updates so far.
 
   var drivers = List.filled_by(80, _ => connect_driver())
@@ -46,8 +46,7 @@ fn check_crowd_at_full_broker() {
   }
 
   drivers.push(first)
-  dispatch.send("close {opened[0]}\n")
-  dispatch.expect_line("ok")
+  dispatch.expect_reply(close_line(opened[0]), "ok")
   for edit driver in drivers {
     driver.expect_line("update 1")
     driver.skip_batch()
@@ -69,11 +68,9 @@ fn ask_for_most(edit driver: Client) -> Int {
 // allows.
 fn check_every_place(percent_kept: Int, views: [Text], largest: Str) {
   var dispatch = sign_in()
-  opened = fill(edit dispatch)
-  for ids in opened[opened.size * percent_kept / 100..].chunks(broker.batch_size) {
-    dispatch.send(ids.map(id => "close {id}\n").join(""))
-    for _ in ids { dispatch.expect_line("ok") }
-  }
+  opened = fill(edit dispatch).opened
+  kept = opened.size * percent_kept / 100
+  publish_all(edit dispatch, kept, opened.size, i => close_line(opened[i]))
 
   var drivers = take_every_place()
   var limits = List<Int>()
@@ -99,10 +96,7 @@ fn check_every_place(percent_kept: Int, views: [Text], largest: Str) {
 // They're let in when another lowers their limit, or leaves.
 fn check_room_is_given_back() {
   var dispatch = sign_in()
-  for i in 0..4000 {
-    dispatch.send("open r{i} {i * 1001} {i * 1003}\n")
-    dispatch.expect_line("ok")
-  }
+  publish_all(edit dispatch, 0, 4000, i => "open r{i} {i * 1001} {i * 1003}")
 
   var drivers = take_every_place()
   var served = 0

@@ -17,8 +17,7 @@ fn flood(edit dispatch: Client) {
 
 // Returns the line with the count of all open requests.
 fn ask_for_total(edit driver: Client) -> Text {
-  driver.send("view 1 0 0 16777216 16777216 1\n")
-  driver.expect_line("confirmed 1")
+  driver.expect_reply("view 1 0 0 16777216 16777216 1", "confirmed 1")
   total = driver.read_line()
   driver.expect_line("end")
   total
@@ -35,8 +34,7 @@ fn sign_in_and_watch() {
 
   // Any update would come before this second confirmation, and any change inside it.
   _ = tasks.sleep(1s)
-  driver.send("view 2 0 0 16777216 16777216 1\n")
-  driver.expect_line("confirmed 2")
+  driver.expect_reply("view 2 0 0 16777216 16777216 1", "confirmed 2")
   driver.expect_line("end")
 }
 

@@ -1,24 +1,13 @@
 // Has the built broker commit large listings, and ones that fill its memory. A scene can't show who
 // is held up, since work takes no time there.
 import exec
-import random
 import tasks
-import ./broker { batch_size, expect_total, fill }
+import ./broker { expect_total, fill, open_line, publish_all }
 import ./client { Client, connect_driver, sign_in }
 
 const ghosts = 200_000
 
-fn open_ghosts(edit dispatch: Client) {
-  var rng = random.new(1)
-  for first in 0..ghosts by batch_size {
-    events = List.filled_by(
-      batch_size,
-      i => "open r{first + i} {rng.below(1 << 24)} {rng.below(1 << 24)}\n",
-    )
-    dispatch.send(events.join(""))
-    for _ in events { dispatch.expect_line("ok") }
-  }
-}
+fn open_ghosts(edit dispatch: Client) { publish_all(edit dispatch, 0, ghosts, open_line) }
 
 fn begin_empty_commit(edit dispatch: Client) {
   dispatch.send("sync\ncommit\n")
@@ -37,10 +26,7 @@ fn pan_and_open(edit driver: Client, edit east: Client) -> Int {
   var opened = 0
   loop {
     opened += 1
-    expect_prompt("an open", () => {
-      east.send("open east{opened} 1 1\n")
-      east.expect_line("ok")
-    })
+    expect_prompt("an open", () => { east.expect_reply("open east{opened} 1 1", "ok") })
 
     // The second view is of the whole map, so its batch has the total.
     expect_prompt("a pan", () => {
@@ -82,15 +68,13 @@ fn check_sign_in_stops_commit() {
 
   // Any update would come before this second confirmation, and any change inside it.
   _ = tasks.sleep(1s)
-  driver.send("view 2 0 0 16777216 16777216 1\n")
-  driver.expect_line("confirmed 2")
+  driver.expect_reply("view 2 0 0 16777216 16777216 1", "confirmed 2")
   driver.expect_line("end")
 }
 
 fn expect_status(status: Str) {
   var driver = connect_driver()
-  driver.send("status\n")
-  driver.expect_line("status {status}")
+  driver.expect_reply("status", "status {status}")
 }
 
 fn check_hang_up_during_commit() {
@@ -125,12 +109,12 @@ fn check_hang_up_behind_opens(was_live: Bool) {
     dispatch.expect_line("removed 0")
   }
 
-  broker.publish_all(edit dispatch, 0, 500_000, broker.open_line)
+  publish_all(edit dispatch, 0, 500_000, open_line)
   var driver = connect_driver()
   driver.expect_reply("status", if was_live { "status live" } else { "status stale" })
   driver.send("view 1 0 0 16777216 16777216 1\n")
   dispatch.expect_reply("sync", "syncing")
-  dispatch.send("commit\n" + List.filled_by(30_000, i => "{broker.open_line(i)}\n").join(""))
+  dispatch.send("commit\n" + List.filled_by(30_000, i => "{open_line(i)}\n").join(""))
   _ = take dispatch
 
   // This ends at a status that's only a repeat, since it comes well after the last change.
@@ -185,19 +169,16 @@ fn check_full_broker() {
   dispatch.expect_line("removed 0")
   expect_status("live")
 
-  dispatch.send("sync\n")
-  dispatch.expect_line("syncing")
-  opened = fill(edit dispatch)
+  dispatch.expect_reply("sync", "syncing")
+  opened = fill(edit dispatch).opened
   expect_status("stale")
-  dispatch.send("commit\n")
-  dispatch.expect_line("error incomplete")
+  dispatch.expect_reply("commit", "error incomplete")
   expect_total(opened.size)
 
   begin_empty_commit(edit dispatch)
   dispatch.expect_line("removed {opened.size}")
   expect_status("live")
-  dispatch.send("open ann 3 3\n")
-  dispatch.expect_line("ok")
+  dispatch.expect_reply("open ann 3 3", "ok")
   expect_total(1)
 }
 

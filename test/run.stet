@@ -1,16 +1,15 @@
 // Runs the built broker at its largest sizes, on real sockets: a million open requests, and more
 // drivers at the largest limit than it can update ten times a second.
-import ./broker
+import ./broker { publish_all }
 import ./client { Client, connect_driver, sign_in }
 
 const side = 1000  // There's one rider at each point of a square this wide.
 const limit = 4096
 
-// Publishes an event for each point in a row.
-fn publish_row(edit dispatch: Client, event: fn(Int) -> Text) {
-  dispatch.send(List.filled_by(side, x => event(x)).join(""))
-  for _ in 0..side { dispatch.expect_line("ok") }
-}
+// The riders are numbered in reading order.
+fn open_rider(i: Int) -> Text { "open r{i % side}-{i / side} {i % side} {i / side}" }
+
+fn close_rider(i: Int) -> Text { "close r{i % side}-{i / side}" }
 
 fn number(word: Str) -> Int { word.to_int() else panic("{word} isn't a number") }
 
@@ -47,9 +46,8 @@ fn check_cells(cells: Map<Text, Int>, first_row: Int) {
 
 fn check_largest_sizes() {
   var dispatch = sign_in()
-  for y in 0..side { publish_row(edit dispatch, x => "open r{x}-{y} {x} {y}\n") }
-  dispatch.send("open one-too-many 0 0\n")
-  dispatch.expect_line("error full")
+  publish_all(edit dispatch, 0, side * side, open_rider, at_once: side)
+  dispatch.expect_reply("open one-too-many 0 0", "error full")
 
   var drivers = List.filled_by(100, _ => connect_driver())
   var pictures = List.filled(drivers.size, Map<Text, Int>())
@@ -61,7 +59,7 @@ fn check_largest_sizes() {
 
   // This takes about a second. It took over a minute before drivers had to take turns.
   began = Clock.monotonic()
-  for y in 0..30 { publish_row(edit dispatch, x => "close r{x}-{y}\n") }
+  publish_all(edit dispatch, 0, side * 30, close_rider, at_once: side)
   if Clock.monotonic() - began > 30s { panic("the drivers held up the dispatch system") }
 
   for i in 0..drivers.size {
@@ -80,11 +78,9 @@ fn check_largest_sizes() {
 
   // A listing of the last row leaves out all the others.
   _ = take drivers
-  dispatch.send("sync\n")
-  dispatch.expect_line("syncing")
-  publish_row(edit dispatch, x => "open r{x}-{side - 1} {x} {side - 1}\n")
-  dispatch.send("commit\n")
-  dispatch.expect_line("removed {side * (side - 31)}")
+  dispatch.expect_reply("sync", "syncing")
+  publish_all(edit dispatch, side * (side - 1), side * side, open_rider, at_once: side)
+  dispatch.expect_reply("commit", "removed {side * (side - 31)}")
   broker.expect_total(side)
 }
 

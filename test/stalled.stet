@@ -2,7 +2,7 @@
 // Dispatch has to get its replies and be able to sign in, and a driver who reads keeps their feed.
 import random
 import tasks
-import ./broker { fill_from, memory_limit, open_line, take_every_place }
+import ./broker { close_line, fill, memory_limit, publish_all, take_every_place }
 import ./client { Client, connect_driver, sign_in }
 
 // Each of these replaces all of a driver's cells, with ones that have the longest names.
@@ -40,12 +40,7 @@ fn expect_service(edit reader: Client) {
   var dispatch = sign_in()
   if Clock.monotonic() - began > 1s { panic("the sign-in took over a second") }
 
-  closes = List.filled_by(10_000, i => "close r{i}\n")
-  dispatch.send(closes.join(""))
-  for i, _ in closes {
-    dispatch.expect_line("ok") catch _ { panic("dispatch was cut off at close {i}") }
-  }
-
+  publish_all(edit dispatch, 0, 10_000, close_line, at_once: 10_000)
   reader.send("view 2 0 0 16777216 16777216 64\n")
   while reader.read_line() != "confirmed 2" {}
 }
@@ -62,7 +57,7 @@ fn check_crowd<E>(free_places: Size, at_once: Size, misbehave: fn(edit Client) f
   for edit driver in crowd { misbehave(edit driver) }
   _ = tasks.sleep(30ms * crowd.size)
 
-  filled = fill_from(edit dispatch, 0, open_line, at_once)
+  filled = fill(edit dispatch, at_once: at_once).first_refused
   expect_service(edit reader)
   filled
 }
@@ -95,7 +90,7 @@ fn check_listeners_are_kept() {
   var crowd = take_every_place()
   for edit driver in crowd[..50] { fall_behind(edit driver, 0, 4096) }
   var dispatch = sign_in()
-  _ = fill_from(edit dispatch, 0, open_line)
+  _ = fill(edit dispatch)
   for edit driver in crowd { driver.expect_reply("status", "status stale") }
 }
 
