@@ -3,8 +3,8 @@ import exec
 import ./client { Client, connect_driver, dispatch_port, drivers_port, east_token, hq_token }
 
 // Runs `work` while the broker is listening, and then expects it to stop cleanly. Its names are
-// `hq`, and perhaps `east`.
-pub fn run<E>(variables: [exec.EnvVar], work: fn() fails E, has_east: Bool = false) {
+// `hq`, and perhaps `east`. `megabytes` is its memory limit.
+pub fn run<E>(work: fn() fails E, megabytes: Int? = none, has_east: Bool = false) {
   program = Env.get("PROGRAM") else panic("PROGRAM isn't set")
   command = exec.any_program(program, [
     "--drivers",
@@ -12,14 +12,9 @@ pub fn run<E>(variables: [exec.EnvVar], work: fn() fails E, has_east: Bool = fal
     "--dispatch",
     "127.0.0.1:{dispatch_port()}",
   ])
-  var environment = copy variables
-  environment.push(
-    if has_east {
-      exec.EnvVar { name: "DISPATCH_TOKENS", value: "hq:{hq_token},east:{east_token}" }
-    } else {
-      exec.EnvVar { name: "DISPATCH_TOKENS", value: "hq:{hq_token}" }
-    }
-  )
+  tokens = if has_east { "hq:{hq_token},east:{east_token}" } else { "hq:{hq_token}" }
+  var environment: List<exec.EnvVar> = [exec.any_env("DISPATCH_TOKENS", tokens)]
+  if megabytes is some(limit) { environment.push(exec.any_env("STET_MEMORY", "{limit}M")) }
   start = exec.Start { output: :pipe, error: :inherit, settings: environment }
   :started(broker) = exec.start(command, start) else panic("the broker didn't start")
   output = Exec.stream(broker, :output) else panic("the broker has no output")
@@ -38,12 +33,10 @@ pub fn expect_total(total: Int) {
   driver.expect_line("add 0/0/0={total}")
 }
 
-// Memory grows in jumps. At a few limits, the last jump goes so far that the state refuses any
-// change that doesn't remove a row. Which limits those are depends on the build, so scripts try a
-// range.
-pub const tight_memory_limits: List<Literal> = [
-  "16M", "24M", "30M", "31M", "32M", "33M", "34M", "35M", "36M",
-]
+// The requests' tables grow in steps. At a few memory limits the last step goes far past 70%, which
+// leaves the least room for a `close` or a `commit` to work in. Which limits those are depends on
+// the build, so scripts try a range.
+pub const tight_megabyte_limits: List<Int> = [16, 24, 30, 31, 32, 33, 34, 35, 36]
 
 // The usual event for a request's number. These are spread over the whole map.
 pub fn open_line(i: Int) -> Text {
@@ -99,10 +92,6 @@ pub fn fill(
     if replies.find("error full") is some(i) { return Filling { first_refused: start + i, opened } }
     start += at_once
   }
-}
-
-pub fn memory_limit(megabytes: Literal) -> exec.EnvVar {
-  exec.EnvVar { name: "STET_MEMORY", value: "{megabytes}M" }
 }
 
 // Connects drivers until the broker has no place for another.

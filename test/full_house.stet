@@ -1,11 +1,10 @@
 // Takes every place that the built broker has for a driver, and has all but one of them hold as
 // much memory as they can. While the requests take a quarter of the memory, nobody may be cut off.
-import exec
 import tasks
 import ./broker { open_line, publish_all, take_every_place }
 import ./client { Client, connect_driver, sign_in }
 
-const megabyte_limits: List<Literal> = ["128", "90", "64", "48", "32"]
+const megabyte_limits = [128, 90, 64, 48, 32]
 const requests_per_megabyte = 150
 const last_view = 8
 
@@ -47,14 +46,11 @@ fn check_places(expected: Size) {
 }
 
 fn main() {
-  places: List<(Literal, Size)> = [("64", 32), ("128", 64), ("180", 90), ("512", 256), ("600", 344)]
-  for (size, count) in places {
-    broker.run([broker.memory_limit(size)], () => check_places(count))
+  for (megabytes, places) in [(64, 32), (128, 64), (180, 90), (512, 256), (600, 344)] {
+    broker.run(() => check_places(places), megabytes)
   }
 
-  for size in megabyte_limits {
-    megabytes = size.to_int() else panic("{size} isn't a number")
-    limit = exec.EnvVar { name: "STET_MEMORY", value: "{size}M" }
-    broker.run([limit], () => check_full_house(megabytes * requests_per_megabyte))
+  for megabytes in megabyte_limits {
+    broker.run(() => check_full_house(megabytes * requests_per_megabyte), megabytes)
   }
 }

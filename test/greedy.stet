@@ -49,4 +49,4 @@ fn check_greedy_drivers() {
   }
 }
 
-fn main() { broker.run([], check_greedy_drivers) }
+fn main() { broker.run(check_greedy_drivers) }

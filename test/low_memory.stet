@@ -1,6 +1,5 @@
 // Fills the built broker's memory, which a scene can't do. It has to refuse every `open`, count
 // just the requests that it answered with `ok`, and still take every `close`.
-import exec
 import ./broker { close_line, expect_total, fill, publish_all }
 import ./client { sign_in }
 
@@ -17,7 +16,5 @@ fn check_full_broker() {
 }
 
 fn main() {
-  for limit in broker.tight_memory_limits {
-    broker.run([exec.EnvVar { name: "STET_MEMORY", value: "{limit}" }], check_full_broker)
-  }
+  for megabytes in broker.tight_megabyte_limits { broker.run(check_full_broker, megabytes) }
 }

@@ -1,7 +1,7 @@
 // Takes the built broker through a peak of each kind, at many memory limits. Whichever riders
 // leave, and whoever comes next, there has to be room for them.
 import random
-import ./broker { fill, memory_limit, open_line, publish_all }
+import ./broker { fill, open_line, publish_all }
 import ./client { connect_driver, sign_in }
 
 // These take very different amounts of memory, for their ids and for their cells.
@@ -10,9 +10,7 @@ type Crowd = spread | pairs | city | rank
 // Which tenth of the riders leave. In a crowd of pairs, `scattered` leaves every cell in use.
 type Leavers = earliest | latest | scattered
 
-const megabyte_limits: List<Literal> = [
-  "16", "18", "20", "22", "24", "27", "30", "33", "36", "40", "44", "48", "56", "64", "80",
-]
+const megabyte_limits = [16, 18, 20, 22, 24, 27, 30, 33, 36, 40, 44, 48, 56, 64, 80]
 
 fn Crowd.id(self, i: Int) -> Text {
   if self is :city { i.zero_pad(64) } else { "r{i}" }
@@ -58,12 +56,14 @@ fn check_peak(crowd: Crowd, leavers: Leavers, next: Crowd) {
 
 fn main() {
   var rng = random.new(1)
-  for size in megabyte_limits {
+  for megabytes in megabyte_limits {
     for crowd in Crowd.all {
       leavers = Leavers.all[rng.below(Leavers.all.size)]
       next = Crowd.all[rng.below(Crowd.all.size)]
-      Log.line("at {size} MB, the {leavers.name} leave a {crowd.name}, and a {next.name} follows")
-      broker.run([memory_limit(size)], () => check_peak(crowd, leavers, next))
+      Log.line(
+        "at {megabytes} MB, the {leavers.name} leave a {crowd.name}, and a {next.name} follows"
+      )
+      broker.run(() => check_peak(crowd, leavers, next), megabytes)
     }
   }
 }

@@ -1,5 +1,5 @@
 // Fills the built broker's memory, and then closes requests. Their room has to be usable again.
-import ./broker { close_line, expect_total, fill, memory_limit, open_line, publish_all }
+import ./broker { close_line, expect_total, fill, open_line, publish_all }
 import ./client { Client, connect_driver, sign_in }
 
 fn check_one_left(usual_capacity: Int) {
@@ -48,9 +48,9 @@ fn check_empty_listings() {
 }
 
 fn main() {
-  broker.run([memory_limit("64")], () => check_one_left(38_595))
-  broker.run([memory_limit("180")], () => check_one_left(128_493))
-  broker.run([memory_limit("512")], () => check_one_left(339_858))
-  broker.run([memory_limit("180")], check_most_left)
-  broker.run([memory_limit("180")], check_empty_listings, has_east: true)
+  broker.run(() => check_one_left(38_595), megabytes: 64)
+  broker.run(() => check_one_left(128_493), megabytes: 180)
+  broker.run(() => check_one_left(339_858), megabytes: 512)
+  broker.run(check_most_left, megabytes: 180)
+  broker.run(check_empty_listings, megabytes: 180, has_east: true)
 }

@@ -1,6 +1,5 @@
 // Asks the built broker for more cells than it has memory for. Each driver has to be served, or
 // else told that it's full, and nobody may be cut off.
-import exec
 import tasks
 import ./broker { close_line, fill, publish_all, take_every_place }
 import ./client { Client, connect_driver, sign_in }
@@ -15,7 +14,7 @@ const far_corners: List<Text> = [
   "16777152 16777152 16777216 16777216",
 ]
 
-const megabyte_limits: List<Literal> = ["16", "20", "32", "48", "64"]
+const megabyte_limits = [16, 20, 32, 48, 64]
 
 // Returns whether the view was confirmed, and not refused as `full`.
 fn ask(edit driver: Client, view: Str, limit: Int) -> Bool {
@@ -111,14 +110,13 @@ fn check_room_is_given_back() {
 }
 
 fn main() {
-  broker.run([exec.EnvVar { name: "STET_MEMORY", value: "16M" }], check_room_is_given_back)
-  broker.run([exec.EnvVar { name: "STET_MEMORY", value: "180M" }], check_crowd_at_full_broker)
-  for size in megabyte_limits {
-    limit = exec.EnvVar { name: "STET_MEMORY", value: "{size}M" }
+  broker.run(check_room_is_given_back, megabytes: 16)
+  broker.run(check_crowd_at_full_broker, megabytes: 180)
+  for megabytes in megabyte_limits {
     for percent_kept in [100, 60, 30] {
-      broker.run([limit], () => check_every_place(percent_kept, halves, largest: ""))
+      broker.run(() => check_every_place(percent_kept, halves, largest: ""), megabytes)
     }
 
-    broker.run([limit], () => check_every_place(0, far_corners, largest: "1"))
+    broker.run(() => check_every_place(0, far_corners, largest: "1"), megabytes)
   }
 }

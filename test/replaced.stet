@@ -43,4 +43,4 @@ fn check_flood() {
   tasks.cancel_when_with(edit earlier, sign_in_and_watch, dispatch => flood(edit dispatch))
 }
 
-fn main() { broker.run([], check_flood) }
+fn main() { broker.run(check_flood) }

@@ -1,6 +1,5 @@
 // Has the built broker commit large listings, and ones that fill its memory. A scene can't show who
 // is held up, since work takes no time there.
-import exec
 import tasks
 import ./broker { expect_total, fill, open_line, publish_all }
 import ./client { Client, connect_driver, sign_in }
@@ -183,13 +182,11 @@ fn check_full_broker() {
 }
 
 fn main() {
-  broker.run([], check_others_carry_on, has_east: true)
-  broker.run([], check_sign_in_stops_commit)
-  broker.run([], check_hang_up_during_commit)
-  for was_live in [true, false] { broker.run([], () => check_hang_up_behind_opens(was_live)) }
-  broker.run([], check_abandoned_commit_is_never_live)
-  broker.run([], check_batch_comes_first)
-  for limit in broker.tight_memory_limits + ["180M"] {
-    broker.run([exec.EnvVar { name: "STET_MEMORY", value: "{limit}" }], check_full_broker)
-  }
+  broker.run(check_others_carry_on, has_east: true)
+  broker.run(check_sign_in_stops_commit)
+  broker.run(check_hang_up_during_commit)
+  for was_live in [true, false] { broker.run(() => check_hang_up_behind_opens(was_live)) }
+  broker.run(check_abandoned_commit_is_never_live)
+  broker.run(check_batch_comes_first)
+  for megabytes in broker.tight_megabyte_limits + [180] { broker.run(check_full_broker, megabytes) }
 }

@@ -84,4 +84,4 @@ fn check_largest_sizes() {
   broker.expect_total(side)
 }
 
-fn main() { broker.run([], check_largest_sizes) }
+fn main() { broker.run(check_largest_sizes) }

@@ -2,7 +2,7 @@
 // Dispatch has to get its replies and be able to sign in, and a driver who reads keeps their feed.
 import random
 import tasks
-import ./broker { close_line, fill, memory_limit, publish_all, take_every_place }
+import ./broker { close_line, fill, publish_all, take_every_place }
 import ./client { Client, connect_driver, sign_in }
 
 // Each of these replaces all of a driver's cells, with ones that have the longest names.
@@ -68,21 +68,17 @@ fn check_opens_one_at_a_time() {
 }
 
 // At most of these, the requests' last step goes far past 70%.
-const megabyte_limits: List<Literal> = ["16", "18", "20", "30", "34", "40", "46"]
+const megabyte_limits = [16, 18, 20, 30, 34, 40, 46]
 
-fn check_mixed_crowds() {
-  var rng = random.new(1)
-  for size in megabyte_limits {
-    for favorite in Habit.all {
-      Log.line("at {size} MB, most drivers {favorite.name}")
-      broker.run([memory_limit(size)], () => {
-        _ = check_crowd(0, 5000, driver => {
-          habit = if rng.below(4) > 0 { favorite } else { Habit.all[rng.below(Habit.all.size)] }
-          habit.play(edit driver, [64, 256, 1024, 4096, 4096, 4096][rng.below(6)])
-        })
-      })
-    }
-  }
+fn check_mixed_crowd(edit rng: random.Rng, favorite: Habit) {
+  _ = check_crowd(0, 5000, driver => {
+    habit = if rng.below(4) > 0 { favorite } else { Habit.all[rng.below(Habit.all.size)] }
+    habit.play(edit driver, [64, 256, 1024, 4096, 4096, 4096][rng.below(6)])
+  })
+}
+
+fn check_crowd_far_behind() {
+  _ = check_crowd(0, 5000, driver => fall_behind(edit driver, 40, 4096))
 }
 
 // Until the broker has to drop them, drivers with large limits keep their feeds too.
@@ -95,12 +91,15 @@ fn check_listeners_are_kept() {
 }
 
 fn main() {
-  broker.run([memory_limit("128")], check_listeners_are_kept)
-  check_mixed_crowds()
-  broker.run([memory_limit("128")], check_opens_one_at_a_time)
-  for limit in [memory_limit("32"), memory_limit("128"), memory_limit("512")] {
-    broker.run([limit], () => {
-      _ = check_crowd(0, 5000, driver => fall_behind(edit driver, 40, 4096))
-    })
+  broker.run(check_listeners_are_kept, megabytes: 128)
+  var rng = random.new(1)
+  for megabytes in megabyte_limits {
+    for favorite in Habit.all {
+      Log.line("at {megabytes} MB, most drivers {favorite.name}")
+      broker.run(() => check_mixed_crowd(edit rng, favorite), megabytes)
+    }
   }
+
+  broker.run(check_opens_one_at_a_time, megabytes: 128)
+  for megabytes in [32, 128, 512] { broker.run(check_crowd_far_behind, megabytes) }
 }
