@@ -1,4 +1,5 @@
-// Fills the built broker's memory, and then closes requests. Their room has to be usable again.
+// Fills the built broker at the memory limits that README.md gives, and then closes requests. As
+// many have to fit as it says, and their room has to be usable again.
 import ./broker { close_line, expect_total, fill, open_line, publish_all }
 import ./client { Client, connect_driver, sign_in }
 
