@@ -6,15 +6,15 @@ import tasks
 import server/scenarios {
   checkpoint, close, connect_to, kill, send_sigterm, start, wait, write_bytes, write_bytes_until,
 }
-import ./phone { Phone, Rectangle }
+import ./scenes/client {
+  Rider, branch_token, expect_cells, expect_hangup, expect_total, one_cell, publish, receive,
+  resync, send, sign_in, spare_token, token, update_to,
+}
+import ./scenes/mid_map { expect_settled, move_riders, origin, rectangle }
+import ./scenes/phone { Phone, Rectangle }
+import ./scenes/resync_model { Name, ResyncModel, ResyncStep }
 
 with scenarios
-
-// The name `hq` has these two tokens.
-const token = "0123456789abcdef"
-const spare_token = "fedcba9876543210"
-
-fn branch_token(branch: Int) -> Text { "branch-token-{branch.zero_pad(3)}" }
 
 // Starts the broker, and signs in as `hq` on the connection named "dispatch". Each branch is
 // another name, with one token.
@@ -26,28 +26,6 @@ fn with_broker(branches: Size = 1, scenario: fn()) {
     _ = sign_in("dispatch")
     scenario()
   })
-}
-
-// Sends text on the named connection, which stays open, and returns what arrives within a second.
-fn send(connection: Str, text: Str) -> Text {
-  write_bytes(connection, text, 1s).bytes().utf8_lossy()
-}
-
-fn receive(connection: Str) -> Text { send(connection, "") }
-
-// Returns the broker's run id.
-fn sign_in(connection: Str, secret: Str = token) -> Text {
-  connect_to(connection, 9000)
-  send(connection, "auth {secret}\n").strip_prefix("ready ") else panic("the token was refused")
-}
-
-fn publish(events: Str) -> Text { send("dispatch", events) }
-
-// Expects that the broker answers with just `last_line`, and then closes the connection.
-fn expect_hangup(connection: Str, bytes: [u8], last_line: Str) {
-  reply = write_bytes(connection, bytes, 1s)
-  expect reply.bytes() == last_line
-  expect reply.is_closed()
 }
 
 // ## The dispatch system
@@ -248,16 +226,6 @@ test "of connections that sign in under one name at once, one is left, and only 
 
 // ## Resyncing
 
-const one_cell = "view 1 0 0 16 16 1\n"
-
-// Asks as a new driver would.
-fn expect_total(total: Int) {
-  expect send("counter", one_cell) == "confirmed 1\nadd 20/0/0={total}\nend\n"
-  close("counter")
-}
-
-fn update_to(count: Int) -> Text { "update 1\ncount 20/0/0={count}\nend\n" }
-
 test "a commit closes what wasn't listed, and live events apply meanwhile" {
   with_broker(branches: 0, () => {
     _ = publish("open ann 3 3\nopen bo 5 5\nopen cy 7 7\n")
@@ -345,118 +313,20 @@ test "requests that another name opens during a commit stay, even if they were t
   })
 }
 
-type Name = hq | east
-
-type ResyncStep =
-  | open(Name, Rider)
-  | close(Name, Rider)
-  | open_off_the_map(Name, Rider)
-  | open_when_full(Name, Rider)
-  | sync(Name)
-  | commit(Name)
-  | resync(Name, Rider)
-  | sign_in(Name)
-
 type ResyncSession = List<ResyncStep> where it.size <= 25
 
-// The ticket's rules for resyncing, with a plain set for each listing.
-type Ledger {
-  owners: Map<Rider, Name> = Map(),
-  listings: Map<Name, Set<Rider>> = Map(),
-  incomplete: Set<Name> = Set(),
-  in_step: Set<Name> = Set(),
-  silent: Set<Name> = Set(),
-  peak_requests: Int = 0,
-  peak_id_bytes: Int = 0,
-}
-
-fn Ledger.id_bytes(self) -> Int { @owners.keys().sum(rider => rider.name.size) }
-
-// Whether closed requests have left room for the rider.
-fn Ledger.has_room_for(self, rider: Rider) -> Bool {
-  @owners.size < @peak_requests and @id_bytes() + rider.name.size <= @peak_id_bytes
-}
-
-fn Ledger.forget_listing(edit self, name: Name) {
-  @listings.swap_remove(name)
-  @incomplete.swap_remove(name)
-}
-
-// Takes the step on the broker too, and expects the same reply.
-fn Ledger.play(edit self, step: ResyncStep) {
-  @silent.swap_remove(match step {
-    :open(name, _) | :close(name, _) | :open_off_the_map(name, _) | :open_when_full(name, _) => name
-    :sync(name) | :commit(name) | :resync(name, _) | :sign_in(name) => name
-  })
-
-  match step {
-    :open(name, rider) => {
-      expect send(name.name, "open {rider} 1 1\n") == "ok\n"
-      @owners[rider] = name
-      @peak_requests = max(@peak_requests, @owners.size)
-      @peak_id_bytes = max(@peak_id_bytes, @id_bytes())
-      if edit @listings.get(name) is some(listed) { listed.add(rider) }
-    }
-    :close(name, rider) => {
-      expect send(name.name, "close {rider}\n") == "ok\n"
-      @owners.swap_remove(rider)
-    }
-    :open_off_the_map(name, rider) => {
-      expect send(name.name, "open {rider} -1 1\n") == "error off-the-map\n"
-    }
-    :open_when_full(name, rider) => {
-      runtime.simulate_memory_shortage(true)
-      if @has_room_for(rider) {
-        @play(:open(name, rider))
-      } else {
-        expect send(name.name, "open {rider} 1 1\n") == "error full\n"
-        @incomplete.add(name)
-        @in_step.swap_remove(name)
-      }
-
-      runtime.simulate_memory_shortage(false)
-    }
-    :sync(name) => {
-      expect send(name.name, "sync\n") == "syncing\n"
-      @forget_listing(name)
-      @listings[name] = Set()
-    }
-    :commit(name) => {
-      expect send(name.name, "commit\n") == @commit(name)
-      @forget_listing(name)
-    }
-    :resync(name, rider) => for part in [ResyncStep.sync(name), :open(name, rider), :commit(name)] {
-      @play(part)
-    }
-    :sign_in(name) => {
-      _ = sign_in(name.name, if name is :hq { token } else { branch_token(0) })
-      @forget_listing(name)
-      @in_step.swap_remove(name)
-    }
-  }
-}
-
-fn Ledger.commit(edit self, name: Name) -> Text {
-  listed = @listings.get(name) else return "error no-sync\n"
-  if @incomplete.has(name) { return "error incomplete\n" }
-  @in_step.add(name)
-  size_before = @owners.size
-  @owners.retain((rider, owner) => owner != name or listed.has(rider))
-  "removed {size_before - @owners.size}\n"
-}
-
-test "two names' events and resyncs leave the requests that a plain ledger has" (
+test "two names' events and resyncs leave the requests that a plain model has" (
   steps: ResyncSession,
 ) {
   with_broker(() => {
-    var ledger = Ledger {}
-    for name in Name.all { ledger.play(:sign_in(name)) }
-    for step in steps { ledger.play(step) }
+    var model = ResyncModel {}
+    for name in Name.all { model.play(:sign_in(name)) }
+    for step in steps { model.play(step) }
 
     // Each rider is found by whether closing it changes the count.
     for rider in Rider.all {
-      expect_total(ledger.owners.size)
-      ledger.play(:close(:hq, rider))
+      expect_total(model.owners.size)
+      model.play(:close(:hq, rider))
     }
   })
 }
@@ -493,13 +363,6 @@ test "zooming in splits a cell, and a lower limit merges it again" {
 fn open_at(riders: Size, x: Int, y: Int) {
   events = List.filled_by(riders, i => "open r{x}-{y}-{i} {x} {y}\n").join("")
   expect publish(events) == "ok\n".repeat(riders)
-}
-
-// Expects that a batch gives this many counts, and that these are the ones that aren't 0.
-fn expect_cells(batch: Str, total: Int, occupied: List<Str>) {
-  cells = batch.words().filter(word => word.has('='))
-  expect cells.size == total
-  expect cells.filter(cell => not cell.ends_with("=0")).sorted() == occupied
 }
 
 test "a taxi rank doesn't take the cells that other riders need" {
@@ -785,10 +648,6 @@ test "a LARGEST that isn't a whole number, or a word after it, closes the connec
 
 // ## Live or stale
 
-fn resync(connection: Str) {
-  expect send(connection, "sync\ncommit\n").starts_with("syncing\nremoved")
-}
-
 // Pings every second while `work` runs.
 fn with_pings(connection: Str, work: fn()) {
   tasks.cancel_when(work, () => {
@@ -963,33 +822,33 @@ test "a phone is told live just when both names are in step, and neither is sile
   steps: StatusSession,
 ) {
   with_broker(() => {
-    var ledger = Ledger {}, phone = Phone()
+    var model = ResyncModel {}, phone = Phone()
     phone.receive(send("phone", phone.pan(Rectangle { left: 0, top: 0, right: 2, bottom: 2 }, 1)))
     phone.receive(send("phone", "status\n"))
     for name in Name.all {
-      ledger.play(:sign_in(name))
-      ledger.play(:resync(name, :ann))
+      model.play(:sign_in(name))
+      model.play(:resync(name, :ann))
     }
 
     for step in steps {
       match step {
-        :dispatch(line) => ledger.play(line)
+        :dispatch(line) => model.play(line)
         :pause => {
           wait(5s)
-          ledger.silent = Set.of(Name.all)
+          model.silent = Set.of(Name.all)
         }
         :hang_up(name) => {
           close(name.name)
           expect send("newcomer", "status\n").ends_with("status stale\n")
-          ledger.play(:sign_in(name))
+          model.play(:sign_in(name))
         }
       }
 
       phone.receive(receive("phone"))
-      expect phone.total() == ledger.owners.size
-      expect phone.is_live == (ledger.in_step.size == 2 and ledger.silent.is_empty())
+      expect phone.total() == model.owners.size
+      expect phone.is_live == (model.in_step.size == 2 and model.silent.is_empty())
       for name in Name.all {
-        if not ledger.silent.has(name) { expect send(name.name, "ping\n") == "pong\n" }
+        if not model.silent.has(name) { expect send(name.name, "ping\n") == "pong\n" }
       }
     }
   })
@@ -997,11 +856,7 @@ test "a phone is told live just when both names are in step, and neither is sile
 
 // ## Whole sessions, as a phone sees them
 
-// A small area around the middle of the map, where cells of every size have a boundary.
-const origin = (1 << 23) - 8
-
 type Near = Int where 0 <= it < 16
-type Rider = ann | bo | cy | di | ed
 type SmallLimit = Int where 1 <= it <= 24
 type SmallSide = Int where 1 <= it <= 16
 
@@ -1011,21 +866,6 @@ type Step =
   | pan(Near, Near, Near, Near, SmallLimit, SmallSide?)
 
 type Session = List<Step> where it.size <= 30
-
-fn rectangle(left: Int, top: Int, width: Int, height: Int) -> Rectangle {
-  Rectangle {
-    left: origin + left,
-    top: origin + top,
-    right: origin + left + width,
-    bottom: origin + top + height,
-  }
-}
-
-fn expect_settled(phone: Phone, riders: [(Int, Int)]) {
-  phone.expect_up_to_date(riders)
-  phone.expect_same_as_new(line => send("newcomer", line))
-  close("newcomer")
-}
 
 test "a phone's map is right after every event and every pan" (steps: Session) {
   with_broker(() => {
@@ -1113,16 +953,6 @@ test "a driver who stops reading holds nobody up, and then skips ahead to a new 
     expect slow.updates < rounds
     expect_settled(slow, riders + List.filled(rounds, (1, 1)))
   })
-}
-
-// Moves the riders to the other half of a large view, which changes most of its cells.
-fn move_riders(riders: Int, round: Int) -> List<(Int, Int)> {
-  points =
-    List.filled_by(riders, i => (origin + 99_999 * i + round, origin + 600_000 * (round % 2)))
-  var events = ""
-  for i, (x, y) in points { events.add("open r{i} {x} {y}\n") }
-  expect publish(events) == "ok\n".repeat(riders)
-  points
 }
 
 // A simulated phone's own system accepts this much, and no broker can tell that it's still unread.
