@@ -7,22 +7,31 @@ import server/scenarios {
   checkpoint, close, connect_to, kill, send_sigterm, start, wait, write_bytes, write_bytes_until,
 }
 import ./scenes/client {
-  Rider, branch_token, expect_cells, expect_hangup, expect_total, one_cell, publish, receive,
-  resync, send, sign_in, spare_token, token, update_to,
+  Rider, branch_token, confirmed_with, dispatch_port, expect_cells, expect_hangup, expect_total,
+  one_cell, publish, receive, resync, send, sign_in, spare_token, token, update_to,
 }
-import ./scenes/mid_map { expect_settled, move_riders, origin, rectangle }
+import ./scenes/mid_map { expect_settled, large_view, move_riders, origin, rectangle }
 import ./scenes/phone { Phone, Rectangle }
 import ./scenes/resync_model { Name, ResyncModel, ResyncStep }
 
 with scenarios
 
+// The broker's arguments and environment. A scene's connections go to port 8090 by default.
+fn settings_for(tokens: Str, dispatch_on: Int = dispatch_port) -> List<Text> {
+  [
+    "--drivers",
+    "127.0.0.1:8090",
+    "--dispatch",
+    "127.0.0.1:{dispatch_on}",
+    "DISPATCH_TOKENS={tokens}",
+  ]
+}
+
 // Starts the broker, and signs in as `hq` on the connection named "dispatch". Each branch is
 // another name, with one token.
 fn with_broker(branches: Size = 1, scenario: fn()) {
   others = List.filled_by(branches, i => ",branch{i}:{branch_token(i)}").join("")
-  tokens = "DISPATCH_TOKENS=hq:{token},hq:{spare_token}{others}"
-  settings: List<Str> = ["--drivers", "127.0.0.1:8090", "--dispatch", "127.0.0.1:9000", tokens]
-  scenarios.run(main, settings: settings, () => {
+  scenarios.run(main, settings: settings_for("hq:{token},hq:{spare_token}{others}"), () => {
     _ = sign_in("dispatch")
     scenario()
   })
@@ -55,17 +64,17 @@ test "a line that isn't an event closes the connection" {
 test "nobody publishes without the token" {
   with_broker(() => {
     expect_hangup("driver", "auth {token}\nopen a 1 1\n", "error bad-command\n")
-    connect_to("no-token", 9000)
+    connect_to("no-token", dispatch_port)
     expect_hangup("no-token", "open a 1 1\n", "error bad-command\n")
-    connect_to("wrong-token", 9000)
+    connect_to("wrong-token", dispatch_port)
     expect_hangup("wrong-token", "auth {token}0\nopen a 1 1\n", "error bad-token\n")
-    expect send("driver", "view 1 0 0 16 16 1\n") == "confirmed 1\nadd 20/0/0=0\nend\n"
+    expect send("driver", one_cell) == confirmed_with(0)
   })
 }
 
 // Signs in on a new connection from outside the local network, where guesses are limited.
 fn sign_in_from_outside(guess: Str) -> Text {
-  connect_to("outsider", 9000)
+  connect_to("outsider", dispatch_port)
 
   // The listener asks where the client is twice, and the limit on guesses asks once.
   outside = net.PeerKey { network: 7, subnet: 7, is_public: true }
@@ -80,17 +89,17 @@ test "someone who keeps guessing is told to try later, and the real token still 
     expect sign_in_from_outside(token).starts_with("ready ")
     wait(1m)
     expect sign_in_from_outside("guess") == "error bad-token\n"
-    expect send("ann", "view 1 0 0 16 16 1\n") == "confirmed 1\nadd 20/0/0=0\nend\n"
+    expect send("ann", one_cell) == confirmed_with(0)
   })
 }
 
 test "the dispatch port takes 256 connections, and another once one has closed" {
   with_broker(branches: 255, () => {
     _ = tasks.map_index(255, i => sign_in("branch-{i}", branch_token(i)))
-    connect_to("extra", 9000)
+    connect_to("extra", dispatch_port)
     expect_hangup("extra", "auth {token}\n", "error too-many-connections\n")
     expect publish("open a 1 1\n") == "ok\n"
-    expect send("ann", "view 1 0 0 16 16 1\n") == "confirmed 1\nadd 20/0/0=1\nend\n"
+    expect send("ann", one_cell) == confirmed_with(1)
 
     close("branch-0")
     _ = sign_in("extra", branch_token(0))
@@ -123,7 +132,7 @@ test "a sign-in replaces the name's earlier connection, whose late events change
     expect sign_in("second", spare_token) == run
     expect send("second", "open ann 3 3\nclose ann\n") == "ok\nok\n"
     expect_hangup("first", each("open ann 3 3\n", ""), "error replaced\n")
-    expect send("ann", "view 1 0 0 16 16 1\n") == "confirmed 1\nadd 20/0/0=1\nend\n"
+    expect send("ann", one_cell) == confirmed_with(1)
     expect receive("ann") == ""
   })
 }
@@ -131,11 +140,11 @@ test "a sign-in replaces the name's earlier connection, whose late events change
 test "another name's sign-in and a failed one replace nothing, and names share the requests" {
   with_broker(() => {
     _ = sign_in("east", branch_token(0))
-    connect_to("wrong-token", 9000)
+    connect_to("wrong-token", dispatch_port)
     expect_hangup("wrong-token", "auth {token}0\n", "error bad-token\n")
     expect publish("open ann 3 3\nopen bo 5 5\n") == "ok\nok\n"
     expect send("east", "close ann\n") == "ok\n"
-    expect send("ann", "view 1 0 0 16 16 1\n") == "confirmed 1\nadd 20/0/0=1\nend\n"
+    expect send("ann", one_cell) == confirmed_with(1)
   })
 }
 
@@ -146,7 +155,7 @@ test "a sign-in doesn't wait for a connection that isn't reading, whose waiting 
     _ = write_bytes("dispatch", events, 0s)
     wait(1s)
     _ = sign_in("second")
-    expect send("ann", "view 1 0 0 16 16 1\n") == "confirmed 1\nadd 20/0/0=1\nend\n"
+    expect send("ann", one_cell) == confirmed_with(1)
 
     replies = write_bytes_until("dispatch", "", 5s, reply => reply.is_closed())
     expect replies.bytes().ends_with("error off-the-map\nerror replaced\n")
@@ -170,7 +179,7 @@ test "the requests are those that each name's latest connection published" (
     for i, step in steps {
       match step {
         :sign_in(:wrong) => {
-          connect_to("link-{i}", 9000)
+          connect_to("link-{i}", dispatch_port)
           expect_hangup("link-{i}", "auth guess\nopen ann 1 1\n", "error bad-token\n")
         }
         :sign_in(:branch) => {
@@ -195,13 +204,13 @@ test "the requests are those that each name's latest connection published" (
       }
     }
 
-    expect send("ann", "view 1 0 0 16 16 1\n") == "confirmed 1\nadd 20/0/0={riders.size}\nend\n"
+    expect send("ann", one_cell) == confirmed_with(riders.size)
   })
 }
 
 // Signs in, publishes without waiting for `ready`, and returns the replies.
 fn race_to_publish(connection: Str, secret: Str) -> Text {
-  connect_to(connection, 9000)
+  connect_to(connection, dispatch_port)
   replies = send(connection, "auth {secret}\nopen {connection}-1 1 1\n")
   if replies.ends_with("error replaced\n") { return replies }
   replies + send(connection, "open {connection}-2 1 1\n")
@@ -220,7 +229,7 @@ test "of connections that sign in under one name at once, one is left, and only 
 
     expect replies.count(reply => not reply.ends_with("error replaced\n")) == 1
     applied = replies.sum(reply => reply.count("ok\n"))
-    expect send("ann", "view 1 0 0 16 16 1\n") == "confirmed 1\nadd 20/0/0={applied}\nend\n"
+    expect send("ann", one_cell) == confirmed_with(applied)
   })
 }
 
@@ -229,7 +238,7 @@ test "of connections that sign in under one name at once, one is left, and only 
 test "a commit closes what wasn't listed, and live events apply meanwhile" {
   with_broker(branches: 0, () => {
     _ = publish("open ann 3 3\nopen bo 5 5\nopen cy 7 7\n")
-    expect send("driver", one_cell) == "confirmed 1\nadd 20/0/0=3\nend\n"
+    expect send("driver", one_cell) == confirmed_with(3)
     expect publish("sync\nopen ann 3 3\n") == "syncing\nok\n"
     expect receive("driver") == ""
     expect publish("open di 9 9\n") == "ok\n" and receive("driver") == update_to(4)
@@ -353,7 +362,7 @@ test "a pan sends only what came into view, and the same view again sends nothin
 test "zooming in splits a cell, and a lower limit merges it again" {
   with_broker(() => {
     _ = publish("open a 1 1\nopen b 9 1\nopen c 9 9\n")
-    expect send("ann", "view 1 0 0 16 16 2\n") == "confirmed 1\nadd 20/0/0=3\nend\n"
+    expect send("ann", "view 1 0 0 16 16 2\n") == confirmed_with(3)
     expect send("ann", "view 2 0 0 16 8 2\n")
       == "confirmed 2\nsplit 20/0/0 21/0/0=1 21/1/0=1\nend\n"
     expect send("ann", "view 3 0 0 16 8 1\n") == "confirmed 3\nmerge 21/0/0 21/1/0 20/0/0=3\nend\n"
@@ -405,15 +414,6 @@ test "a view that's empty or off the map is refused, and so is a bad limit" {
   })
 }
 
-test "a number that's too large for 64 bits is out of range, and the connection carries on" {
-  with_broker(() => {
-    huge = u64.max_value()
-    expect publish("open a {huge} 0\nopen a 1 1\n") == "error off-the-map\nok\n"
-    expect send("ann", "view 1 0 0 1 1 {huge}\n") == "refused 1 bad-limit\n"
-    expect send("ann", "view 2 0 0 {huge} 1 1\n") == "refused 2 bad-view\n"
-  })
-}
-
 type Digits = Int where 8 <= it <= 100
 
 test "a whole number that's out of range is refused for that, whatever its size and place" (
@@ -421,8 +421,10 @@ test "a whole number that's out of range is refused for that, whatever its size 
   zeros: Digits,
 ) {
   with_broker(() => {
-    number = "{each("", "-")}{Int(first) + 1}{"0".repeat(zeros)}"
-    expect publish("open a {number} 0\nopen a 0 {number}\n") == "error off-the-map\n".repeat(2)
+    drawn = "{Int(first) + 1}{"0".repeat(zeros)}"
+    number = each(drawn, "-{drawn}", "{u64.max_value()}")
+    expect publish("open a {number} 0\nopen a 0 {number}\nopen a 1 1\n")
+      == "error off-the-map\nerror off-the-map\nok\n"
     for place in 0..5 {
       words = List.filled_by(5, i => if i == place { number } else if i < 2 { "0" } else { "1" })
       reason = if place < 4 { "bad-view" } else { "bad-limit" }
@@ -445,7 +447,7 @@ test "a line that isn't a view closes the connection" {
 
 test "cells split where riders appear, and merge when they leave" {
   with_broker(() => {
-    expect send("ann", "view 1 0 0 16 8 5\n") == "confirmed 1\nadd 20/0/0=0\nend\n"
+    expect send("ann", "view 1 0 0 16 8 5\n") == confirmed_with(0)
     _ = publish("open a 1 1\n")
     expect receive("ann")
       == "update 1\nsplit 20/0/0 22/0/0=1 21/1/0=0 22/1/0=0 22/0/1=0 22/1/1=0\nend\n"
@@ -459,12 +461,12 @@ test "cells split where riders appear, and merge when they leave" {
 test "a request that moves is seen to leave one view and enter another" {
   with_broker(() => {
     _ = publish("open a 1 1\n")
-    _ = send("ann", "view 1 0 0 16 16 1\n")
+    _ = send("ann", one_cell)
     _ = send("bo", "view 1 16 0 32 16 1\n")
     _ = publish("open a 2 2\n")
     expect receive("ann") == "" and receive("bo") == ""
     _ = publish("open a 16 2\n")
-    expect receive("ann") == "update 1\ncount 20/0/0=0\nend\n"
+    expect receive("ann") == update_to(0)
     expect receive("bo") == "update 1\ncount 20/1/0=1\nend\n"
   })
 }
@@ -485,10 +487,10 @@ test "a driver is woken at every zoom level" {
 
 test "a confirmed view ends the old one's updates, and a refused one doesn't" {
   with_broker(() => {
-    _ = send("ann", "view 1 0 0 16 16 1\n")
+    _ = send("ann", one_cell)
     expect send("ann", "view 2 16 0 16 16 1\n") == "refused 2 bad-view\n"
     _ = publish("open a 1 1\n")
-    expect receive("ann") == "update 1\ncount 20/0/0=1\nend\n"
+    expect receive("ann") == update_to(1)
 
     expect send("ann", "view 3 16 0 32 16 1\n") == "confirmed 3\ndrop 20/0/0\nadd 20/1/0=0\nend\n"
     _ = publish("open b 1 1\n")
@@ -500,8 +502,8 @@ test "a confirmed view ends the old one's updates, and a refused one doesn't" {
 
 test "a view that reuses an id is confirmed like any other, and ends the old one's updates" {
   with_broker(() => {
-    _ = send("ann", "view 1 0 0 16 16 1\n")
-    expect send("ann", "view 1 0 0 16 16 1\n") == "confirmed 1\nend\n"
+    _ = send("ann", one_cell)
+    expect send("ann", one_cell) == "confirmed 1\nend\n"
     expect send("ann", "view 1 16 0 32 16 1\n") == "confirmed 1\ndrop 20/0/0\nadd 20/1/0=0\nend\n"
     _ = publish("open a 1 1\n")
     expect receive("ann") == ""
@@ -510,9 +512,9 @@ test "a view that reuses an id is confirmed like any other, and ends the old one
 
 test "updates carry on while a driver's next view has only partly arrived" {
   with_broker(() => {
-    _ = send("ann", "view 1 0 0 16 16 1\nview 2 0 0")
+    _ = send("ann", one_cell + "view 2 0 0")
     _ = publish("open a 1 1\n")
-    expect receive("ann") == "update 1\ncount 20/0/0=1\nend\n"
+    expect receive("ann") == update_to(1)
     expect send("ann", " 16 16 1\n") == "confirmed 2\nend\n"
     expect_hangup("ann", "x".repeat(300), "error bad-command\n")
   })
@@ -520,20 +522,20 @@ test "updates carry on while a driver's next view has only partly arrived" {
 
 test "a driver may only listen, but not without a view or halfway through a line" {
   with_broker(() => {
-    _ = send("ann", "view 1 0 0 16 16 1\n")
+    _ = send("ann", one_cell)
     _ = send("silent", "")
-    _ = send("stalled", "view 1 0 0 16 16 1\nview 2")
+    _ = send("stalled", one_cell + "view 2")
     wait(1h, jumps: 10)
     expect_hangup("silent", "", "")
     expect_hangup("stalled", "", "")
     _ = publish("open a 1 1\n")
-    expect receive("ann") == "update 1\ncount 20/0/0=1\nend\n"
+    expect receive("ann") == update_to(1)
   })
 }
 
 test "a steady stream of events makes ten updates a second" {
   with_broker(branches: 50, () => {
-    _ = send("ann", "view 1 0 0 16 16 1\n")
+    _ = send("ann", one_cell)
 
     // A scene's write takes 100 ms, so each event has a connection of its own.
     for i in 0..50 { _ = sign_in("branch-{i}", branch_token(i)) }
@@ -560,7 +562,7 @@ test "an empty cell is split if its side is longer than LARGEST" {
     }
 
     for i, ending in [" 16", " 16777216", ""] {
-      expect send("bo-{i}", "view 1 0 0 16 16 16{ending}\n") == "confirmed 1\nadd 20/0/0=0\nend\n"
+      expect send("bo-{i}", "view 1 0 0 16 16 16{ending}\n") == confirmed_with(0)
     }
   })
 }
@@ -659,7 +661,7 @@ fn with_pings(connection: Str, work: fn()) {
 
 test "a resync's batch comes before status live, and only a driver who asks is told" {
   with_broker(branches: 0, () => {
-    expect send("ann", one_cell + "status\n") == "confirmed 1\nadd 20/0/0=0\nend\nstatus stale\n"
+    expect send("ann", one_cell + "status\n") == confirmed_with(0) + "status stale\n"
     _ = send("bo", one_cell)
     _ = publish("open ghost 1 1\n")
     expect receive("ann") == update_to(1)
@@ -688,8 +690,7 @@ test "status live waits for an update that's held back" {
       },
     )
 
-    expect heard + receive("ann")
-      == "confirmed 1\nadd 20/0/0=1\nend\n" + update_to(0) + "status live\n"
+    expect heard + receive("ann") == confirmed_with(1) + update_to(0) + "status live\n"
   })
 }
 
@@ -733,7 +734,8 @@ test "status is answered in order with views, and takes no more words" {
   with_broker(() => {
     expect send("ann", "status\nview 0 0 0 0 0 1\nstatus\nstatus\n{one_cell}status\n")
       == "status stale\nrefused 0 bad-view\nstatus stale\nstatus stale\n"
-        + "confirmed 1\nadd 20/0/0=0\nend\nstatus stale\n"
+        + confirmed_with(0)
+        + "status stale\n"
     _ = sign_in("dispatch")  // This wakes the driver's task for nothing.
     expect_hangup("ann", "status now\nstatus\n", "error bad-command\n")
   })
@@ -752,7 +754,7 @@ test "the status is repeated every five seconds, with or without a view, until a
 test "a driver who asks while their map is behind gets its update, then the answer, then their view" {
   with_broker(branches: 0, () => {
     var slow = Phone()
-    slow.receive(send("slow", slow.pan(rectangle(0, 0, 1 << 20, 1 << 20), 100)))
+    slow.receive(send("slow", slow.pan(large_view, 100)))
     for round in 1..=40 { _ = move_riders(10, round) }
     resync("dispatch")
     heard = send("slow", "status\n" + slow.pan(rectangle(0, 0, 64, 64), 10)) + receive("slow")
@@ -767,7 +769,7 @@ test "a driver who asks while their map is behind gets its update, then the answ
 test "a driver on a slow link skips to the latest status, which comes after the resync's batch" {
   with_broker(branches: 0, () => {
     var slow = Phone()
-    slow.receive(send("slow", slow.pan(rectangle(0, 0, 1 << 20, 1 << 20), 100) + "status\n"))
+    slow.receive(send("slow", slow.pan(large_view, 100) + "status\n"))
     for round in 1..=40 { _ = move_riders(10, round) }
     for _ in 0..5 {
       _ = sign_in("dispatch")
@@ -933,20 +935,15 @@ test "drivers who pan while two dispatchers publish never hear of an abandoned v
 
 test "a driver who stops reading holds nobody up, and then skips ahead to a new view" {
   with_broker(() => {
-    // Each round moves the riders to the other half of the view, which changes most of the cells. A
-    // driver who kept up would get at least one update for every round.
-    view = rectangle(0, 0, 1 << 20, 1 << 20)
+    // A driver who kept up would get at least one update for every round.
     rounds = 80
     var slow = Phone(), riders = List<(Int, Int)>()
-    slow.receive(send("slow", slow.pan(view, 100)))
-    _ = send("quick", "view 1 0 0 16 16 1\n")
+    slow.receive(send("slow", slow.pan(large_view, 100)))
+    _ = send("quick", one_cell)
     for round in 1..=rounds {
-      riders =
-        List.filled_by(10, i => (origin + 99_999 * i + round, origin + 600_000 * (round % 2)))
-      var events = "open corner{round} 1 1\n"
-      for i, (x, y) in riders { events.add("open r{i} {x} {y}\n") }
-      expect publish(events) == "ok\n".repeat(1 + riders.size)
-      expect receive("quick") == "update 1\ncount 20/0/0={round}\nend\n"
+      riders = move_riders(10, round)
+      expect publish("open corner{round} 1 1\n") == "ok\n"
+      expect receive("quick") == update_to(round)
     }
 
     slow.receive(send("slow", slow.pan(rectangle(0, 0, 64, 64), 10)))
@@ -961,7 +958,7 @@ const phone_buffer = 32 << 10
 test "a driver on a slow link isn't sent a long queue of old counts before their new view" {
   with_broker(() => {
     var slow = Phone()
-    slow.receive(send("slow", slow.pan(rectangle(0, 0, 1 << 20, 1 << 20), 100)))
+    slow.receive(send("slow", slow.pan(large_view, 100)))
     for round in 1..=40 { _ = move_riders(10, round) }
     heard = send("slow", slow.pan(rectangle(0, 0, 64, 64), 10))
     slow.receive(heard)
@@ -980,7 +977,7 @@ test "however far a driver falls behind, at most 4 KB and one batch come before 
 ) {
   with_broker(() => {
     var slow = Phone(), points = List<(Int, Int)>()
-    slow.receive(send("slow", slow.pan(rectangle(0, 0, 1 << 20, 1 << 20), limit)))
+    slow.receive(send("slow", slow.pan(large_view, limit)))
     for round in 1..=rounds { points = move_riders(riders, round) }
 
     heard = receive("slow") + receive("slow")
@@ -1006,7 +1003,7 @@ test "each close makes room for another request when memory is short" {
 test "a view that there's no memory for is refused, after any other reason, and the last stays live" {
   with_broker(() => {
     _ = publish("open a 1 1\nopen b 1 1\n")
-    _ = send("ann", "view 1 0 0 16 16 1\n")
+    _ = send("ann", one_cell)
     runtime.simulate_memory_shortage(true)
     expect send("ann", "view 2 0 0 0 0 4096\nview 3 0 0 8 8 4097\nview 4 0 0 8 8 4096\n")
       == "refused 2 bad-view\nrefused 3 bad-limit\nrefused 4 full\n"
@@ -1014,7 +1011,7 @@ test "a view that there's no memory for is refused, after any other reason, and 
     // The dispatch system can still sign in, and close requests.
     _ = sign_in("second")
     expect send("second", "close a\n") == "ok\n"
-    expect receive("ann") == "update 1\ncount 20/0/0=1\nend\n"
+    expect receive("ann") == update_to(1)
   })
 }
 
@@ -1064,9 +1061,9 @@ fn is_closed(connection: Str) -> Bool { write_bytes(connection, "", 100ms).is_cl
 
 test "silence before a first view or sign-in, or partway through a line, is allowed for a minute" {
   with_broker(() => {
-    connect_to("unsigned", 9000)
+    connect_to("unsigned", dispatch_port)
     _ = write_bytes("dispatch", "open a 1", 100ms)
-    _ = write_bytes("stalled", "view 1 0 0 16 16 1\nview 2", 100ms)
+    _ = write_bytes("stalled", one_cell + "view 2", 100ms)
     names: List<Str> = ["dispatch", "stalled", "unsigned", "viewless"]
     expect not names.any(name => is_closed(name))
     wait(57s)
@@ -1106,15 +1103,12 @@ test "a driver who leaves their updates unread for over a minute is dropped" {
 
 // ## Starting and stopping
 
-// Starts a broker with this value of DISPATCH_TOKENS, and passes on its exit codes and all that it
-// prints.
-fn with_tokens(tokens: Str, scenario: fn([Int], Str)) {
-  setting = "DISPATCH_TOKENS={tokens}"
-  settings: List<Str> = ["--drivers", "127.0.0.1:8090", "--dispatch", "127.0.0.1:9000", setting]
+// Starts a broker, and passes on its exit codes and all that it prints in the time that's given.
+fn try_to_start(settings: [Text], time: Duration = 1s, scenario: fn([Int], Str)) {
   scenarios.run(main, autostart: false, settings: settings, () => {
     since = checkpoint()
     start([])
-    wait(1s)
+    wait(time)
     scenario(since.exit_codes(), since.log_lines().join("\n") + since.output())
   })
 }
@@ -1126,7 +1120,7 @@ test "the broker doesn't start without a token, or with one that could never sig
     "east:{"x".repeat(252)}",
     `{}`,
   )
-  with_tokens(tokens, (exit_codes, log) => {
+  try_to_start(settings_for(tokens), (exit_codes, log) => {
     expect exit_codes == [2]
     expect log.contains("east") == tokens.contains("east")
     expect not ["01234567", "89abcdef", "xxxx", "listening"].any(word => log.contains(word))
@@ -1135,7 +1129,7 @@ test "the broker doesn't start without a token, or with one that could never sig
 
 test "a token may have 251 bytes" {
   longest = "x".repeat(251)
-  with_tokens("hq:{longest}", (exit_codes, _) => {
+  try_to_start(settings_for("hq:{longest}"), (exit_codes, _) => {
     expect exit_codes.is_empty()
     _ = sign_in("dispatch", longest)
   })
@@ -1146,7 +1140,7 @@ type Padding = Int where 220 <= it <= 240
 test "the broker starts just if its token can sign in" (middle: Char, padding: Padding) {
   secret = "{token}{each(middle, ' ', '\t', ':')}{"x".repeat(padding)}"
   listed = each("east:{secret}", json.encode(Map.of_pairs([(secret, "east")])))
-  with_tokens(listed, (exit_codes, log) => {
+  try_to_start(settings_for(listed), (exit_codes, log) => {
     expect not log.contains(token)
     if exit_codes.is_empty() {
       _ = sign_in("dispatch", secret)
@@ -1171,7 +1165,7 @@ test "the run id changes only when the broker restarts" {
 test "a shutdown tells idle clients, and doesn't wait for them" {
   with_broker(() => {
     expect publish("open a 1 1\n") == "ok\n"
-    _ = send("ann", "view 1 0 0 16 16 1\n")
+    _ = send("ann", one_cell)
     since = checkpoint()
     send_sigterm()
     expect since.exit_codes() == [0]
@@ -1211,14 +1205,6 @@ test "drivers who are waiting for a turn at a shutdown get whole batches, and th
 }
 
 test "a broker that can't listen on one of its ports exits, and doesn't serve the other" {
-  settings: List<Str> = [
-    "--drivers", "127.0.0.1:8090", "--dispatch", "127.0.0.1:8090",
-    "DISPATCH_TOKENS=hq:0123456789abcdef",
-  ]
-  scenarios.run(main, autostart: false, settings: settings, () => {
-    since = checkpoint()
-    start([])
-    wait(10s)
-    expect since.exit_codes() == [1]
-  })
+  settings = settings_for("hq:{token}", dispatch_on: 8090)
+  try_to_start(settings, 10s, (exit_codes, _) => { expect exit_codes == [1] })
 }

@@ -5,6 +5,8 @@ import server/scenarios { close, connect_to, write_bytes }
 // With so few ids, generated steps often name the same request.
 pub type Rider = ann | bo | cy | di | ed
 
+pub const dispatch_port = 9000
+
 // The name `hq` has these two tokens.
 pub const token = "0123456789abcdef"
 pub const spare_token = "fedcba9876543210"
@@ -20,7 +22,7 @@ pub fn receive(connection: Str) -> Text { send(connection, "") }
 
 // Returns the broker's run id.
 pub fn sign_in(connection: Str, secret: Str = token) -> Text {
-  connect_to(connection, 9000)
+  connect_to(connection, dispatch_port)
   send(connection, "auth {secret}\n").strip_prefix("ready ") else panic("the token was refused")
 }
 
@@ -40,14 +42,17 @@ pub fn resync(connection: Str) {
 // A view whose only cell is 20/0/0.
 pub const one_cell = "view 1 0 0 16 16 1\n"
 
-// Asks as a new driver would.
-pub fn expect_total(total: Int) {
-  expect send("counter", one_cell) == "confirmed 1\nadd 20/0/0={total}\nend\n"
-  close("counter")
-}
+// The batch that confirms `one_cell` to a driver who has no cells yet.
+pub fn confirmed_with(count: Int) -> Text { "confirmed 1\nadd 20/0/0={count}\nend\n" }
 
 // The update that a driver with `one_cell` gets.
 pub fn update_to(count: Int) -> Text { "update 1\ncount 20/0/0={count}\nend\n" }
+
+// Asks as a new driver would.
+pub fn expect_total(total: Int) {
+  expect send("counter", one_cell) == confirmed_with(total)
+  close("counter")
+}
 
 // Expects that a batch gives this many counts, and that these are the ones that aren't 0.
 pub fn expect_cells(batch: Str, total: Int, occupied: List<Str>) {

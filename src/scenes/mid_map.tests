@@ -21,7 +21,9 @@ pub fn expect_settled(phone: Phone, riders: [(Int, Int)]) {
   close("newcomer")
 }
 
-// Moves the riders to the other half of a large view, which changes most of its cells.
+pub const large_view: Rectangle = rectangle(0, 0, 1 << 20, 1 << 20)
+
+// Moves the riders to the other half of `large_view`, which changes most of its cells.
 pub fn move_riders(riders: Int, round: Int) -> List<(Int, Int)> {
   points =
     List.filled_by(riders, i => (origin + 99_999 * i + round, origin + 600_000 * (round % 2)))
