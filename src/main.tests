@@ -1,14 +1,13 @@
 // These tests run the real main on a simulated network and clock.
 import json
-import net
 import runtime
 import tasks
 import server/scenarios {
   checkpoint, close, connect_to, kill, send_sigterm, start, wait, write_bytes, write_bytes_until,
 }
 import ./scenes/client {
-  Rider, branch_token, confirmed_with, dispatch_port, expect_cells, expect_hangup, expect_total,
-  one_cell, publish, receive, resync, send, sign_in, spare_token, token, update_to,
+  Rider, branch_token, confirmed_with, dispatch_port, expect_cells, expect_hangup, one_cell,
+  publish, receive, resync, send, sign_in, spare_token, token, update_to,
 }
 import ./scenes/mid_map { expect_settled, large_view, move_riders, origin, rectangle }
 import ./scenes/phone { Phone, Rectangle }
@@ -29,314 +28,11 @@ fn settings_for(tokens: Str, dispatch_on: Int = dispatch_port) -> List<Text> {
 
 // Starts the broker, and signs in as `hq` on the connection named "dispatch". Each branch is
 // another name, with one token.
-fn with_broker(branches: Size = 1, scenario: fn()) {
+pub fn with_broker(branches: Size = 1, scenario: fn()) {
   others = List.filled_by(branches, i => ",branch{i}:{branch_token(i)}").join("")
   scenarios.run(main, settings: settings_for("hq:{token},hq:{spare_token}{others}"), () => {
     _ = sign_in("dispatch")
     scenario()
-  })
-}
-
-// ## The dispatch system
-
-test "each event is answered in order, and may be repeated" {
-  with_broker(() => {
-    expect publish("open a 0 0\nopen a 0 0\nclose a\nclose a\n") == "ok\nok\nok\nok\n"
-    expect publish("open a 16777215 16777215\r\n") == "ok\n"
-  })
-}
-
-test "a request that's off the map is refused, and the connection carries on" {
-  with_broker(() => {
-    point = each("-1 0", "0 -1", "16777216 0", "0 16777216")
-    expect publish("open a {point}\nopen a 1 1\n") == "error off-the-map\nok\n"
-  })
-}
-
-test "a line that isn't an event closes the connection" {
-  with_broker(() => {
-    long_id = "x".repeat(65)
-    line = each("", "open a 1", "open a 1.5 2", "close", "close {long_id}", long_id.repeat(4))
-    expect_hangup("dispatch", "{line}\nopen a 1 1\n", "error bad-command\n")
-  })
-}
-
-test "nobody publishes without the token" {
-  with_broker(() => {
-    expect_hangup("driver", "auth {token}\nopen a 1 1\n", "error bad-command\n")
-    connect_to("no-token", dispatch_port)
-    expect_hangup("no-token", "open a 1 1\n", "error bad-command\n")
-    connect_to("wrong-token", dispatch_port)
-    expect_hangup("wrong-token", "auth {token}0\nopen a 1 1\n", "error bad-token\n")
-    expect send("driver", one_cell) == confirmed_with(0)
-  })
-}
-
-// Signs in on a new connection from outside the local network, where guesses are limited.
-fn sign_in_from_outside(guess: Str) -> Text {
-  connect_to("outsider", dispatch_port)
-
-  // The listener asks where the client is twice, and the limit on guesses asks once.
-  outside = net.PeerKey { network: 7, subnet: 7, is_public: true }
-  for _ in 0..3 { Net.peer_key.answer_next(outside) }
-  send("outsider", "auth {guess}\n")
-}
-
-test "someone who keeps guessing is told to try later, and the real token still works" {
-  with_broker(() => {
-    for _ in 0..30 { expect sign_in_from_outside("guess") == "error bad-token\n" }
-    expect sign_in_from_outside("guess\nopen a 1 1") == "error try-later\n"
-    expect sign_in_from_outside(token).starts_with("ready ")
-    wait(1m)
-    expect sign_in_from_outside("guess") == "error bad-token\n"
-    expect send("ann", one_cell) == confirmed_with(0)
-  })
-}
-
-test "the dispatch port takes 256 connections, and another once one has closed" {
-  with_broker(branches: 255, () => {
-    _ = tasks.map_index(255, i => sign_in("branch-{i}", branch_token(i)))
-    connect_to("extra", dispatch_port)
-    expect_hangup("extra", "auth {token}\n", "error too-many-connections\n")
-    expect publish("open a 1 1\n") == "ok\n"
-    expect send("ann", one_cell) == confirmed_with(1)
-
-    close("branch-0")
-    _ = sign_in("extra", branch_token(0))
-    expect send("extra", "close a\n") == "ok\n"
-  })
-}
-
-test "the dispatch system may stay quiet" {
-  with_broker(() => {
-    wait(1h, jumps: 10)
-    expect publish("open a 1 1\n") == "ok\n"
-  })
-}
-
-test "of two connections' events for one request, the last to arrive wins" {
-  with_broker(() => {
-    _ = sign_in("backup", branch_token(0))
-    expect publish("open a 1 1\nopen b 1 1\n") == "ok\nok\n"
-    expect send("backup", "open a 17 1\nclose b\n") == "ok\nok\n"
-    expect send("ann", "view 1 0 0 32 16 2\n") == "confirmed 1\nadd 20/0/0=0\nadd 20/1/0=1\nend\n"
-  })
-}
-
-// ## Signing in again
-
-test "a sign-in replaces the name's earlier connection, whose late events change nothing" {
-  with_broker(() => {
-    run = sign_in("first")
-    expect send("first", "open bo 5 5\n") == "ok\n"
-    expect sign_in("second", spare_token) == run
-    expect send("second", "open ann 3 3\nclose ann\n") == "ok\nok\n"
-    expect_hangup("first", each("open ann 3 3\n", ""), "error replaced\n")
-    expect send("ann", one_cell) == confirmed_with(1)
-    expect receive("ann") == ""
-  })
-}
-
-test "another name's sign-in and a failed one replace nothing, and names share the requests" {
-  with_broker(() => {
-    _ = sign_in("east", branch_token(0))
-    connect_to("wrong-token", dispatch_port)
-    expect_hangup("wrong-token", "auth {token}0\n", "error bad-token\n")
-    expect publish("open ann 3 3\nopen bo 5 5\n") == "ok\nok\n"
-    expect send("east", "close ann\n") == "ok\n"
-    expect send("ann", one_cell) == confirmed_with(1)
-  })
-}
-
-test "a sign-in doesn't wait for a connection that isn't reading, whose waiting events are dropped" {
-  with_broker(() => {
-    // The broker can't get to the last event until most of these replies have been read.
-    events = "open bo 5 5\n" + "open a -1 0\n".repeat(8000) + "open ann 3 3\n"
-    _ = write_bytes("dispatch", events, 0s)
-    wait(1s)
-    _ = sign_in("second")
-    expect send("ann", one_cell) == confirmed_with(1)
-
-    replies = write_bytes_until("dispatch", "", 5s, reply => reply.is_closed())
-    expect replies.bytes().ends_with("error off-the-map\nerror replaced\n")
-    expect receive("ann") == ""
-  })
-}
-
-type Secret = hq | hq_spare | branch | wrong
-type Link = Int where 0 <= it < 4
-
-// A step is a sign-in on a new connection, or an event on one of the last four that signed in.
-type DispatchStep = sign_in(Secret) | open(Link, Rider) | close(Link, Rider)
-type DispatchSession = List<DispatchStep> where it.size <= 20
-
-test "the requests are those that each name's latest connection published" (
-  steps: DispatchSession,
-) {
-  with_broker(() => {
-    var links: List<(Text, Text)> = [("dispatch", "hq")]  // Each is a connection and its name.
-    var riders = Set<Rider>(), hung_up = Set<Text>()
-    for i, step in steps {
-      match step {
-        :sign_in(:wrong) => {
-          connect_to("link-{i}", dispatch_port)
-          expect_hangup("link-{i}", "auth guess\nopen ann 1 1\n", "error bad-token\n")
-        }
-        :sign_in(:branch) => {
-          _ = sign_in("link-{i}", branch_token(0))
-          links.push(("link-{i}", "branch"))
-        }
-        :sign_in(secret) => {
-          _ = sign_in("link-{i}", if secret is :hq { token } else { spare_token })
-          links.push(("link-{i}", "hq"))
-        }
-        :open(link, rider) | :close(link, rider) => {
-          age = link % links.size
-          (connection, name) = links[links.size - 1 - age]
-          event = if step is :open(_, _) { "open {rider} 1 1\n" } else { "close {rider}\n" }
-          if links.last_items(age).all(later => later.1 != name) {
-            expect send(connection, event) == "ok\n"
-            if step is :open(_, _) { riders.add(rider) } else { riders.swap_remove(rider) }
-          } else if hung_up.add(connection) {
-            expect_hangup(connection, event, "error replaced\n")
-          }
-        }
-      }
-    }
-
-    expect send("ann", one_cell) == confirmed_with(riders.size)
-  })
-}
-
-// Signs in, publishes without waiting for `ready`, and returns the replies.
-fn race_to_publish(connection: Str, secret: Str) -> Text {
-  connect_to(connection, dispatch_port)
-  replies = send(connection, "auth {secret}\nopen {connection}-1 1 1\n")
-  if replies.ends_with("error replaced\n") { return replies }
-  replies + send(connection, "open {connection}-2 1 1\n")
-}
-
-test "of connections that sign in under one name at once, one is left, and only oks are counted" {
-  with_broker(() => {
-    secrets: List<Str> = [token, spare_token, token]
-    var replies = simulate(
-      only: [],
-      () => tasks.map_index(secrets.size, i => race_to_publish("racer-{i}", secrets[i])),
-    )
-    for i in 0..replies.size {
-      if not replies[i].ends_with("error replaced\n") { replies[i].add(receive("racer-{i}")) }
-    }
-
-    expect replies.count(reply => not reply.ends_with("error replaced\n")) == 1
-    applied = replies.sum(reply => reply.count("ok\n"))
-    expect send("ann", one_cell) == confirmed_with(applied)
-  })
-}
-
-// ## Resyncing
-
-test "a commit closes what wasn't listed, and live events apply meanwhile" {
-  with_broker(branches: 0, () => {
-    _ = publish("open ann 3 3\nopen bo 5 5\nopen cy 7 7\n")
-    expect send("driver", one_cell) == confirmed_with(3)
-    expect publish("sync\nopen ann 3 3\n") == "syncing\nok\n"
-    expect receive("driver") == ""
-    expect publish("open di 9 9\n") == "ok\n" and receive("driver") == update_to(4)
-    expect publish("close cy\n") == "ok\n" and receive("driver") == update_to(3)
-    expect publish("commit\n") == "removed 1\n" and receive("driver") == update_to(2)
-    expect publish("commit\nping\n") == "error no-sync\npong\n"
-  })
-}
-
-test "a request belongs to the name that opened it last" {
-  with_broker(() => {
-    _ = sign_in("east", branch_token(0))
-    _ = publish("open ann 3 3\nopen bo 5 5\n")
-    _ = send("east", "open cy 7 7\n")
-    _ = publish("sync\n")
-    _ = send("east", "open bo 6 6\n")
-    expect publish("commit\n") == "removed 1\n"
-    expect_total(2)
-    expect send("east", "sync\ncommit\n") == "syncing\nremoved 2\n"
-    expect_total(0)
-  })
-}
-
-test "a new connection or another sync forgets a listing, and an open off the map lists nothing" {
-  with_broker(branches: 0, () => {
-    _ = publish("open ann 3 3\nopen bo 5 5\nsync\nopen ann 3 3\n")
-    _ = sign_in("second")
-    expect send("second", "commit\n") == "error no-sync\n"
-    expect_total(2)
-    expect send("second", "sync\nopen ann 3 3\nsync\nopen bo 5 5\nopen ann -1 3\ncommit\n")
-      == "syncing\nok\nsyncing\nok\nerror off-the-map\nremoved 1\n"
-    expect_total(1)
-    _ = send("second", "close bo\n")
-    expect_total(0)
-  })
-}
-
-test "a listing that didn't fit closes nothing, and an empty one works when memory is short" {
-  with_broker(() => {
-    _ = publish("open ann 3 3\nopen bo 5 5\n")
-    runtime.simulate_memory_shortage(true)
-    expect publish("sync\nopen ann 3 3\ncommit\ncommit\n")
-      == "syncing\nerror full\nerror incomplete\nerror no-sync\n"
-    expect publish("open ann 3 3\ncommit\n") == "error full\nerror no-sync\n"
-    expect_total(2)
-    expect publish("sync\nopen ann 3 3\nsync\ncommit\n")
-      == "syncing\nerror full\nsyncing\nremoved 2\n"
-    expect_total(0)
-  })
-}
-
-test "extra words after sync, commit or ping close the connection, and no request" {
-  with_broker(() => {
-    _ = publish("open ann 3 3\nsync\n")
-    expect_hangup("dispatch", "{each("sync", "commit", "ping")} 1\ncommit\n", "error bad-command\n")
-    expect_total(1)
-  })
-}
-
-// A commit takes several slices to close these.
-fn open_ghosts(connection: Str) {
-  events = List.filled_by(600, i => "open ghost{i} 1 1\n").join("")
-  expect send(connection, events) == "ok\n".repeat(600)
-}
-
-test "requests that another name opens during a commit stay, even if they were the committer's" {
-  with_broker(() => {
-    _ = sign_in("east", branch_token(0))
-    open_ghosts("dispatch")
-    (replies, _) = simulate(
-      only: [],
-      () => tasks.all(
-        () => publish("sync\ncommit\n"),
-        () => send("east", "open ghost0 1 1\nopen ghost300 1 1\nopen ghost599 1 1\nopen ann 1 1\n"),
-      ),
-    )
-
-    all_replies = replies + receive("dispatch")
-    expect [597, 598, 599, 600].any(removed => all_replies == "syncing\nremoved {removed}\n")
-    expect_total(4)
-  })
-}
-
-type ResyncSession = List<ResyncStep> where it.size <= 25
-
-test "two names' events and resyncs leave the requests that a plain model has" (
-  steps: ResyncSession,
-) {
-  with_broker(() => {
-    var model = ResyncModel {}
-    for name in Name.all { model.play(:sign_in(name)) }
-    for step in steps { model.play(step) }
-
-    // Each rider is found by whether closing it changes the count.
-    for rider in Rider.all {
-      expect_total(model.owners.size)
-      model.play(:close(:hq, rider))
-    }
   })
 }
 
