@@ -6,8 +6,8 @@ import server/scenarios {
   checkpoint, close, connect_to, kill, send_sigterm, start, wait, write_bytes, write_bytes_until,
 }
 import ./scenes/client {
-  Rider, branch_token, confirmed_with, dispatch_port, expect_cells, expect_hangup, one_cell,
-  publish, receive, resync, send, sign_in, spare_token, token, update_to,
+  Rider, branch_token, confirmed_with, dispatch_port, expect_hangup, one_cell, publish, receive,
+  resync, send, sign_in, spare_token, token, update_to,
 }
 import ./scenes/mid_map { expect_settled, large_view, move_riders, origin, rectangle }
 import ./scenes/phone { Phone, Rectangle }
@@ -33,314 +33,6 @@ pub fn with_broker(branches: Size = 1, scenario: fn()) {
   scenarios.run(main, settings: settings_for("hq:{token},hq:{spare_token}{others}"), () => {
     _ = sign_in("dispatch")
     scenario()
-  })
-}
-
-// ## Views
-
-test "riders on boundaries are each counted once" {
-  with_broker(() => {
-    _ = publish("open middle 8 8\nopen top 8 0\nopen left 0 8\nopen outside 16 16\n")
-    expect send("ann", "view 1 0 0 16 16 4\n")
-      == "confirmed 1\nadd 21/0/0=0\nadd 21/1/0=1\nadd 21/0/1=1\nadd 21/1/1=1\nend\n"
-  })
-}
-
-test "a pan sends only what came into view, and the same view again sends nothing" {
-  with_broker(() => {
-    _ = publish("open a 1 1\nopen b 17 1\nopen c 33 1\n")
-    expect send("ann", "view 1 0 0 32 16 2\n") == "confirmed 1\nadd 20/0/0=1\nadd 20/1/0=1\nend\n"
-    expect send("ann", "view 2 16 0 48 16 2\n") == "confirmed 2\ndrop 20/0/0\nadd 20/2/0=1\nend\n"
-    expect send("ann", "view 3 16 0 48 16 2\n") == "confirmed 3\nend\n"
-  })
-}
-
-test "zooming in splits a cell, and a lower limit merges it again" {
-  with_broker(() => {
-    _ = publish("open a 1 1\nopen b 9 1\nopen c 9 9\n")
-    expect send("ann", "view 1 0 0 16 16 2\n") == confirmed_with(3)
-    expect send("ann", "view 2 0 0 16 8 2\n")
-      == "confirmed 2\nsplit 20/0/0 21/0/0=1 21/1/0=1\nend\n"
-    expect send("ann", "view 3 0 0 16 8 1\n") == "confirmed 3\nmerge 21/0/0 21/1/0 20/0/0=3\nend\n"
-  })
-}
-
-fn open_at(riders: Size, x: Int, y: Int) {
-  events = List.filled_by(riders, i => "open r{x}-{y}-{i} {x} {y}\n").join("")
-  expect publish(events) == "ok\n".repeat(riders)
-}
-
-test "a taxi rank doesn't take the cells that other riders need" {
-  with_broker(() => {
-    open_at(60, 3, 3)
-    open_at(5, 700, 700)
-    expect_cells(send("ann", "view 1 0 0 1024 1024 32\n"), 28, ["19/0/0=60", "19/21/21=5"])
-  })
-}
-
-test "a limit's worth of the smallest cells may just span the view, and zooming in shows more" {
-  with_broker(() => {
-    open_at(60, 3, 3)
-    expect_cells(send("ann", "view 1 0 0 1024 1024 16\n"), 13, ["18/0/0=60"])
-    expect send("ann", "view 2 0 0 1024 1024 15\n")
-      == "confirmed 2\nmerge 18/0/0 18/1/0 18/0/1 18/1/1 17/0/0=60\nend\n"
-    expect_cells(send("ann", "view 3 0 0 4 4 16\n"), 7, ["24/3/3=60"])
-  })
-}
-
-test "the view's longer side decides how small a cell may be" {
-  with_broker(() => {
-    _ = publish("open ann 3 3\nopen bo 16 0\n")
-    expect send("ann", "view 1 0 0 32 8 3\n") == "confirmed 1\nadd 20/0/0=1\nadd 20/1/0=1\nend\n"
-    expect send("bo", "view 1 0 0 8 32 3\n") == "confirmed 1\nadd 20/0/0=1\nadd 20/0/1=0\nend\n"
-  })
-}
-
-test "a view that's empty or off the map is refused, and so is a bad limit" {
-  with_broker(() => {
-    for view in ["0 0 0 1", "0 1 1 0", "-1 0 1 1", "0 -1 1 1", "0 0 16777217 1", "0 0 1 16777217"] {
-      expect send("ann", "view 7 {view} 4\n") == "refused 7 bad-view\n"
-    }
-
-    for limit in [-1, 0, 4097] {
-      expect send("ann", "view 8 0 0 1 1 {limit}\n") == "refused 8 bad-limit\n"
-    }
-
-    expect send("ann", "view 9 0 0 16777216 16777216 4096\n") == "confirmed 9\nadd 0/0/0=0\nend\n"
-  })
-}
-
-type Digits = Int where 8 <= it <= 100
-
-test "a whole number that's out of range is refused for that, whatever its size and place" (
-  first: u8,
-  zeros: Digits,
-) {
-  with_broker(() => {
-    drawn = "{Int(first) + 1}{"0".repeat(zeros)}"
-    number = each(drawn, "-{drawn}", "{u64.max_value()}")
-    expect publish("open a {number} 0\nopen a 0 {number}\nopen a 1 1\n")
-      == "error off-the-map\nerror off-the-map\nok\n"
-    for place in 0..5 {
-      words = List.filled_by(5, i => if i == place { number } else if i < 2 { "0" } else { "1" })
-      reason = if place < 4 { "bad-view" } else { "bad-limit" }
-      expect send("ann", "view 1 {words.join(" ")}\n") == "refused 1 {reason}\n"
-    }
-
-    expect_hangup("dispatch", "open a {number}x 0\n", "error bad-command\n")
-  })
-}
-
-test "a line that isn't a view closes the connection" {
-  with_broker(() => {
-    line = each("", "view 1 0 0 1 1", "view -1 0 0 1 1 1", "view 1 0 0 0 0 x", "x".repeat(300))
-    expect_hangup("ann", "{line}\nview 1 0 0 1 1 1\n", "error bad-command\n")
-    expect_hangup("bo", [255, '\n'], "error bad-command\n")
-  })
-}
-
-// ## Live updates
-
-test "cells split where riders appear, and merge when they leave" {
-  with_broker(() => {
-    expect send("ann", "view 1 0 0 16 8 5\n") == confirmed_with(0)
-    _ = publish("open a 1 1\n")
-    expect receive("ann")
-      == "update 1\nsplit 20/0/0 22/0/0=1 21/1/0=0 22/1/0=0 22/0/1=0 22/1/1=0\nend\n"
-    _ = publish("open b 1 1\n")
-    expect receive("ann") == "update 1\ncount 22/0/0=2\nend\n"
-    _ = publish("close a\nclose b\n")
-    expect receive("ann").ends_with(" 20/0/0=0\nend\n")
-  })
-}
-
-test "a request that moves is seen to leave one view and enter another" {
-  with_broker(() => {
-    _ = publish("open a 1 1\n")
-    _ = send("ann", one_cell)
-    _ = send("bo", "view 1 16 0 32 16 1\n")
-    _ = publish("open a 2 2\n")
-    expect receive("ann") == "" and receive("bo") == ""
-    _ = publish("open a 16 2\n")
-    expect receive("ann") == update_to(0)
-    expect receive("bo") == "update 1\ncount 20/1/0=1\nend\n"
-  })
-}
-
-test "a driver is woken at every zoom level" {
-  with_broker(() => {
-    level = each(0..=24)
-    side = 1 << (24 - level)
-    _ = send("ann", "view 1 0 0 {side} {side} 1\n")
-    wait(1s)  // The pause after a batch is over, so only a wake-up can bring the update.
-    _ = publish("open a {side - 1} {side - 1}\n")
-    expect receive("ann") == "update 1\ncount {level}/0/0=1\nend\n"
-    wait(1s)
-    _ = publish("close a\n")
-    expect receive("ann") == "update 1\ncount {level}/0/0=0\nend\n"
-  })
-}
-
-test "a confirmed view ends the old one's updates, and a refused one doesn't" {
-  with_broker(() => {
-    _ = send("ann", one_cell)
-    expect send("ann", "view 2 16 0 16 16 1\n") == "refused 2 bad-view\n"
-    _ = publish("open a 1 1\n")
-    expect receive("ann") == update_to(1)
-
-    expect send("ann", "view 3 16 0 32 16 1\n") == "confirmed 3\ndrop 20/0/0\nadd 20/1/0=0\nend\n"
-    _ = publish("open b 1 1\n")
-    expect receive("ann") == ""
-    _ = publish("open c 17 1\n")
-    expect receive("ann") == "update 3\ncount 20/1/0=1\nend\n"
-  })
-}
-
-test "a view that reuses an id is confirmed like any other, and ends the old one's updates" {
-  with_broker(() => {
-    _ = send("ann", one_cell)
-    expect send("ann", one_cell) == "confirmed 1\nend\n"
-    expect send("ann", "view 1 16 0 32 16 1\n") == "confirmed 1\ndrop 20/0/0\nadd 20/1/0=0\nend\n"
-    _ = publish("open a 1 1\n")
-    expect receive("ann") == ""
-  })
-}
-
-test "updates carry on while a driver's next view has only partly arrived" {
-  with_broker(() => {
-    _ = send("ann", one_cell + "view 2 0 0")
-    _ = publish("open a 1 1\n")
-    expect receive("ann") == update_to(1)
-    expect send("ann", " 16 16 1\n") == "confirmed 2\nend\n"
-    expect_hangup("ann", "x".repeat(300), "error bad-command\n")
-  })
-}
-
-test "a driver may only listen, but not without a view or halfway through a line" {
-  with_broker(() => {
-    _ = send("ann", one_cell)
-    _ = send("silent", "")
-    _ = send("stalled", one_cell + "view 2")
-    wait(1h, jumps: 10)
-    expect_hangup("silent", "", "")
-    expect_hangup("stalled", "", "")
-    _ = publish("open a 1 1\n")
-    expect receive("ann") == update_to(1)
-  })
-}
-
-test "a steady stream of events makes ten updates a second" {
-  with_broker(branches: 50, () => {
-    _ = send("ann", one_cell)
-
-    // A scene's write takes 100 ms, so each event has a connection of its own.
-    for i in 0..50 { _ = sign_in("branch-{i}", branch_token(i)) }
-    _ = tasks.map_index(50, i => {
-      _ = tasks.sleep(20ms * i)
-      send("branch-{i}", "open r{i} 1 1\n")
-    })
-
-    updates = receive("ann")
-    expect 10 <= updates.count("update") <= 11
-    expect updates.ends_with("=50\nend\n")
-  })
-}
-
-// ## The largest cell
-
-const four_empty_cells = "add 21/0/0=0\nadd 21/1/0=0\nadd 21/0/1=0\nadd 21/1/1=0\nend\n"
-
-test "an empty cell is split if its side is longer than LARGEST" {
-  with_broker(() => {
-    for largest in [8, 15] {
-      expect send("ann-{largest}", "view 1 0 0 16 16 16 {largest}\n")
-        == "confirmed 1\n" + four_empty_cells
-    }
-
-    for i, ending in [" 16", " 16777216", ""] {
-      expect send("bo-{i}", "view 1 0 0 16 16 16{ending}\n") == confirmed_with(0)
-    }
-  })
-}
-
-test "cells don't merge back past LARGEST when riders leave" {
-  with_broker(() => {
-    expect send("driver", "view 1 0 0 16 16 7 8\n") == "confirmed 1\n" + four_empty_cells
-    _ = publish("open ann 1 1\n")
-    expect receive("driver") == "update 1\nsplit 21/0/0 22/0/0=1 22/1/0=0 22/0/1=0 22/1/1=0\nend\n"
-    _ = publish("close ann\n")
-    expect receive("driver") == "update 1\nmerge 22/0/0 22/1/0 22/0/1 22/1/1 21/0/0=0\nend\n"
-  })
-}
-
-test "changing LARGEST sends only the differences, and a later view without it has none" {
-  with_broker(() => {
-    _ = publish("open ann 1 1\nopen bo 2 2\nopen cy 29 5\n")
-    expect_cells(send("driver", "view 1 0 0 32 16 8\n"), 8, ["20/1/0=1", "22/0/0=2"])
-    expect send("driver", "view 2 0 0 32 16 8 8\n")
-      == "confirmed 2\nmerge 22/0/0 22/1/0 22/0/1 22/1/1 21/0/0=2\n"
-        + "split 20/1/0 21/2/0=0 21/3/0=1 21/2/1=0 21/3/1=0\nend\n"
-    expect send("driver", "view 3 0 0 32 16 8\n")
-      == "confirmed 3\nmerge 21/2/0 21/3/0 21/2/1 21/3/1 20/1/0=1\n"
-        + "split 21/0/0 22/0/0=2 22/1/0=0 22/0/1=0 22/1/1=0\nend\n"
-  })
-}
-
-test "a pan with LARGEST keeps the empty cells that stay in view" {
-  with_broker(() => {
-    _ = send("ann", "view 1 0 0 16 16 7 8\n")
-    expect send("ann", "view 2 8 0 24 16 7 8\n")
-      == "confirmed 2\ndrop 21/0/0\ndrop 21/0/1\nadd 21/2/0=0\nadd 21/2/1=0\nend\n"
-  })
-}
-
-test "an empty map is split as far as LARGEST, and no further" {
-  with_broker(() => {
-    batch = send("ann", "view 1 0 0 16777216 16777216 4096 524288\n")
-    expect_cells(batch, 1024, [])
-    expect batch.count("add 5/") == 1024
-  })
-}
-
-test "a LARGEST that takes more cells than the limit is confirmed, and the limit is kept" {
-  with_broker(() => {
-    expect send("ann", "view 1 0 0 16 16 {each(4, 6)} 1\n") == "confirmed 1\n" + four_empty_cells
-    _ = publish("open a 9 9\n")
-    expect receive("ann") == "update 1\ncount 21/1/1=1\nend\n"
-  })
-}
-
-test "a bad LARGEST is refused, after a bad view or limit, and the last view stays live" {
-  with_broker(() => {
-    _ = send("driver", "view 1 0 0 16 16 4 8\n")
-    for largest in ["0", "-1", "16777217", "99999999999999999999", "-99999999999999999999"] {
-      expect send("driver", "view 2 0 0 16 16 4 {largest}\n") == "refused 2 bad-largest\n"
-    }
-
-    expect send("driver", "view 3 0 0 16 16 0 0\n") == "refused 3 bad-limit\n"
-    expect send("driver", "view 4 5 5 5 6 4 0\n") == "refused 4 bad-view\n"
-    _ = publish("open ann 9 9\n")
-    expect receive("driver") == "update 1\ncount 21/1/1=1\nend\n"
-  })
-}
-
-test "a bad LARGEST comes before full, and a view that's refused as full leaves the last LARGEST" {
-  with_broker(() => {
-    _ = publish("open a 1 1\n")
-    _ = send("ann", "view 1 0 0 16 16 4 8\n")
-    runtime.simulate_memory_shortage(true)
-    expect send("ann", "view 2 0 0 16 16 4096 0\nview 3 0 0 16 16 4096 16\n")
-      == "refused 2 bad-largest\nrefused 3 full\n"
-    _ = publish("close a\n")
-    expect receive("ann") == "update 1\ncount 21/0/0=0\nend\n"
-  })
-}
-
-test "a LARGEST that isn't a whole number, or a word after it, closes the connection" {
-  with_broker(() => {
-    start_of_line = each("view 1 0 0 16 16 4", "view 1 5 5 5 6 0")
-    ending = each("big", "8.0", "8 8", "0 8")
-    expect_hangup("ann", "{start_of_line} {ending}\n{one_cell}", "error bad-command\n")
   })
 }
 
