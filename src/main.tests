@@ -56,6 +56,33 @@ test "the broker doesn't start without a token, or with one that could never sig
   })
 }
 
+test "the broker doesn't start if two names share a token, or a pair isn't whole" {
+  tokens = "hq:{token}," + each("east:{token}", "", "east")
+  try_to_start(settings_for(tokens), (exit_codes, log) => {
+    expect exit_codes == [2]
+    expect not log.contains(token) and not log.contains("listening")
+  })
+}
+
+test "the broker doesn't start without an address for dispatch" {
+  settings = settings_for("hq:{token}")
+  try_to_start(settings[..2] + settings[4..], (exit_codes, log) => {
+    expect exit_codes == [2] and log.contains("--dispatch")
+  })
+}
+
+test "tokens may be listed in JSON, where two for one name still make one name" {
+  tokens = json.encode(Map.of_pairs([(token, "hq"), (spare_token, "hq")]))
+  try_to_start(settings_for(tokens), (_, _) => {
+    _ = sign_in("first")
+    expect send("first", "open ann 3 3\n") == "ok\n"
+    _ = sign_in("second", spare_token)
+    expect_hangup("first", "", "error replaced\n")
+    expect send("second", "sync\ncommit\n") == "syncing\nremoved 1\n"
+    expect send("ann", "status\n") == "status live\n"
+  })
+}
+
 test "a token may have 251 bytes" {
   longest = "x".repeat(251)
   try_to_start(settings_for("hq:{longest}"), (exit_codes, _) => {

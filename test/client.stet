@@ -45,3 +45,8 @@ pub fn Client.expect_reply(edit self, line: Str, reply: Str) {
 pub fn Client.skip_batch(edit self) {
   while @read_line() != "end" {}
 }
+
+pub fn Client.expect_close(edit self) {
+  line = @read_line() catch :closed { return }
+  panic("expected the broker to close the connection, but got {line}")
+}

@@ -90,8 +90,33 @@ fn check_listeners_are_kept() {
   for edit driver in crowd { driver.expect_reply("status", "status stale") }
 }
 
+fn was_reset(edit driver: Client) -> Bool {
+  driver.send("status\n") catch :aborted { return true }
+  while (driver.read_line() catch :aborted { return true }) != "status stale" {}
+  false
+}
+
+// Of drivers with the same large limit, those who have stopped reading are the ones to go.
+fn check_who_is_dropped() {
+  var dispatch = sign_in()
+  var stalled = List.filled_by(50, _ => connect_driver())
+  for edit driver in stalled { fall_behind(edit driver, 3, 4096) }
+  var listeners = List.filled_by(10, _ => connect_driver())
+  for edit driver in listeners { fall_behind(edit driver, 0, 4096) }
+  _ = tasks.sleep(2s)
+
+  _ = fill(edit dispatch)
+  for edit driver in listeners { driver.expect_reply("status", "status stale") }
+  for edit driver in stalled {
+    if was_reset(edit driver) { return }
+  }
+
+  panic("none of the stalled drivers was reset")
+}
+
 fn main() {
   broker.run(check_listeners_are_kept, megabytes: 128)
+  broker.run(check_who_is_dropped, megabytes: 128)
   var rng = random.new(1)
   for megabytes in megabyte_limits {
     for favorite in Habit.all {

@@ -32,6 +32,15 @@ test "a line that isn't an event closes the connection" {
   })
 }
 
+test "an id is any word of up to 64 bytes, and its case matters" {
+  with_broker(() => {
+    ids: List<Text> = ["ann", "Ann", "sync", "é".repeat(32)]
+    for id in ids { expect publish("open {id} 1 1\n") == "ok\n" }
+    expect_hangup("dispatch", "open {"é".repeat(33)} 1 1\n", "error bad-command\n")
+    expect send("ann", one_cell) == confirmed_with(4)
+  })
+}
+
 test "nobody publishes without the token" {
   with_broker(() => {
     expect_hangup("driver", "auth {token}\nopen a 1 1\n", "error bad-command\n")

@@ -78,3 +78,16 @@ test "a driver who leaves their updates unread for over a minute is dropped" {
     expect write_bytes("slow", "", 1s).is_closed() == is_dropped
   })
 }
+
+// The larger batch is more than the phone's own system accepts, so over 4 KB stays on its way.
+test "a driver who leaves a batch unread stays connected while nothing more is due" {
+  with_broker(() => {
+    (view, cells) = each(("0 0 32 32 1024", 1024), ("0 0 64 48 3072", 3072))
+    expect write_bytes("slow", "view 1 {view} 1\n", 0s).bytes().is_empty()
+    wait(80s)
+    batch = receive("slow")
+    expect batch.starts_with("confirmed 1\n") and batch.ends_with("\nend\n")
+    expect batch.count("\nadd ") == cells and batch.lines().size == cells + 2
+    expect send("slow", "status\n") == "status stale\n"
+  })
+}

@@ -98,6 +98,13 @@ test "a whole number that's out of range is refused for that, whatever its size 
   })
 }
 
+test "a view may have extra white space and leading zeros, but its id has to fit in 64 bits" {
+  with_broker(() => {
+    expect send("ann", " view  007\t0 0 01 1 1 \n") == "confirmed 7\nadd 24/0/0=0\nend\n"
+    expect_hangup("bo", "view 18446744073709551616 0 0 1 1 1\n", "error bad-command\n")
+  })
+}
+
 test "a line that isn't a view closes the connection" {
   with_broker(() => {
     line = each("", "view 1 0 0 1 1", "view -1 0 0 1 1 1", "view 1 0 0 0 0 x", "x".repeat(300))
