@@ -1,15 +1,14 @@
-// The open requests, and a quadtree of their counts.
+// The open requests and their owners, with a quadtree that's kept in step with them.
 import serving
-import tasks
 import server/config
 import ./grid { Cell, Point, is_inside, is_within, max_level }
+import ./quadtree { Quadtree, was_announced }
 import ./request { Listing, Owner, Request }
 import ./rows { Rows }
 
 must only panic explicitly
 
 const max_open_requests = 1_000_000
-const cell_changed = tasks.Notify.new()
 
 // A peak ends at 70% of the memory limit, but a table's last step can take that to 80%. Requests
 // that replace closed ones may take more memory up to the first of these percentages. The second
@@ -23,82 +22,9 @@ const overhead_bytes = 64 << 10
 
 pub type RequestId = Text where 1 <= it.size <= 64
 
-// Is woken whenever a request opens or closes inside the cell.
-pub fn news_of(cell: Cell) -> tasks.Notify { cell_changed.derive(cell.number()) }
-
-// A claim can't ask about `wake_all` itself, so it asks about this.
-fn announce(cell: Cell) { news_of(cell).wake_all() }
-
-spec fn was_announced(cell: Cell) -> Bool { announce(cell) called }
-
-data Tally { count: Int, version: Int }
-
-// The quadtree has a row for each cell that isn't empty, at every level. So a count is one lookup,
-// and an event changes one row at each level.
-type Quadtree { tallies: Rows<Cell, Tally> = Rows(), last_version: Int = 0 }
-  claim every cell: Cell {
-    if @version(cell) is some(version) { version <= @last_version }
-  }
-
-fn Quadtree.count(self, cell: Cell) -> Int { @tallies.map.get(cell)?.count else 0 }
-
-fn Quadtree.version(self, cell: Cell) -> Int? { @tallies.map.get(cell)?.version }
-
-// The room that's kept at each new peak. Riders who share their cells free no rows when they leave,
-// and the next ones may be anywhere. It starts at a power of two, as `Rows` needs.
-fn Quadtree.spare_rows(self) -> rows.Count { @tallies.map.size / 256 + 512 }
-
-// A cell that's touched gets a version that was never used before, unless it's left empty.
-spec fn Quadtree.has_changed_by(
-  self,
-  earlier: Quadtree,
-  cell: Cell,
-  is_touched: Bool,
-  amount: Int,
-) -> Bool {
-  if is_touched {
-    @count(cell) == earlier.count(cell) + amount
-      and (@version(cell) else @last_version) == @last_version
-  } else {
-    @tallies.map.get(cell) == earlier.tallies.map.get(cell)
-  }
-}
-
-fn Quadtree.add(edit self, point: Point, amount: Int) {
-  claim @last_version == old @last_version + 1
-  claim every cell: Cell {
-    @has_changed_by(old self, cell, is_inside(point, cell), amount)
-  }
-
-  claim every cell: Cell {
-    if is_inside(point, cell) { was_announced(cell) }
-  }
-
-  @last_version += 1
-  for level in 0..max_level + 1 {
-    invariant every other: Cell {
-      @has_changed_by(old self, other, other.level < level and is_inside(point, other), amount)
-    }
-
-    invariant every other: Cell {
-      if other.level < level and is_inside(point, other) { was_announced(other) }
-    }
-
-    cell = point.cell_at(level)
-    count = @count(cell).checked_add(amount) else panic("a count is at most a million")
-    if count == 0 {
-      @tallies.remove(cell)
-    } else {
-      @tallies.put(cell, Tally { count, version: @last_version })
-    }
-
-    announce(cell)
-  }
-}
-
 pub type Demand {
   requests: Rows<RequestId, Request> = Rows(),
-  tree: Quadtree = Quadtree {},
+  tree: Quadtree = Quadtree(),
   peak: Size = 0,            // The most requests that have been open at once.
   freed_id_bytes: Size = 0,  // What the ids of closed requests took, and no later ones have taken.
 
@@ -215,7 +141,7 @@ pub fn Demand.open(
   } else if @requests.map.size >= capacity {
     fail Full {}
   } else {
-    if @requests.map.size >= @peak { @tree.tallies.reserve(@tree.spare_rows()) }
+    if @requests.map.size >= @peak { @tree.reserve(@tree.spare_rows()) }
     @peak = max(@peak, @requests.map.size + 1)
     @freed_id_bytes = max(@freed_id_bytes - id.size, 0)
   }

@@ -6,9 +6,9 @@ import ./backlog { Backlog }
 import ./batch { Batch, Heading }
 import ./cover { Limit, max_limit }
 import ./crowding { Seat }
-import ./demand
 import ./grid { View, map_size }
 import ./layout { Largest, Picture }
+import ./quadtree
 import ./reporter { Reporter }
 import ./sign_ins
 import ./snapshot { Snapshot, Subscription }
@@ -143,7 +143,7 @@ fn pause_of(feed: Feed?) -> Duration { (feed else return forever).next_update - 
 fn wait_for_news(edit connection: listener.Connection, feed: Feed?, timeout: Duration) {
   pause = pause_of(feed)
   _ = if pause <= 0s and feed is some(current) {
-    news = demand.news_of(current.shown.area)
+    news = quadtree.news_of(current.shown.area)
     connection.wait_for_more_input_or(news, timeout, () => current.is_stale())
   } else {
     connection.wait_for_more_input_or(no_news, min(pause, timeout), () => false)
