@@ -1,32 +1,19 @@
 // The open requests and their owners, with a quadtree that's kept in step with them.
-import serving
 import server/config
-import ./grid { Cell, Point, is_inside, is_within, max_level }
+import ./grid { Cell, Point, is_inside, is_within }
+import ./memory/room { Room }
 import ./quadtree { Quadtree, was_announced }
-import ./request { Listing, Owner, Request }
+import ./request { Listing, Owner, Request, RequestId }
 import ./rows { Rows }
 
 must only panic explicitly
 
 const max_open_requests = 1_000_000
 
-// A peak ends at 70% of the memory limit, but a table's last step can take that to 80%. Requests
-// that replace closed ones may take more memory up to the first of these percentages. The second
-// stops even those that seem to take none, since the holes that ids leave don't suit ids of every
-// size.
-const growth_percent = 77
-const reuse_percent = 82
-
-// Sharing a Demand takes this much, which doesn't come out of the requests' 70%.
-const overhead_bytes = 64 << 10
-
-pub type RequestId = Text where 1 <= it.size <= 64
-
 pub type Demand {
   requests: Rows<RequestId, Request> = Rows(),
   tree: Quadtree = Quadtree(),
-  peak: Size = 0,            // The most requests that have been open at once.
-  freed_id_bytes: Size = 0,  // What the ids of closed requests took, and no later ones have taken.
+  room: Room = Room(),
 
   // The points of `requests`, in a form that a claim can count.
   pub readonly open_requests: ProofOnly<SpecMap<RequestId, Point>> = proof_only(SpecMap()),
@@ -105,15 +92,7 @@ pub proof fn same_version_means_same_counts(earlier: Demand, later: Demand, area
 pub fn Demand.has_memory_for(self, id: RequestId) -> Bool {
   claim result or config.has_memory_for_growth returned false
 
-  index_growth = @requests.index_growth(1) + @tree.tallies.index_growth(@tree.spare_rows())
-  if config.has_memory_for_growth(index_growth - overhead_bytes) { return true }
-
-  // Memory is short, so it has to take the place of one that has closed.
-  if @requests.map.size >= @peak { return false }
-  growth =
-    @requests.growth(1) + @tree.tallies.growth(max_level + 1) + max(id.size - @freed_id_bytes, 0)
-  percent = if growth > 0 { growth_percent } else { reuse_percent }
-  not serving.lasts_past(percent, pages: growth.ceil_div(4096))
+  @room.fits(id, @requests, @tree)
 }
 
 // Opens a request, or moves it if it's already open, so a message that's sent twice does no harm.
@@ -141,9 +120,7 @@ pub fn Demand.open(
   } else if @requests.map.size >= capacity {
     fail Full {}
   } else {
-    if @requests.map.size >= @peak { @tree.reserve(@tree.spare_rows()) }
-    @peak = max(@peak, @requests.map.size + 1)
-    @freed_id_bytes = max(@freed_id_bytes - id.size, 0)
+    @room.occupy(id, @requests.map.size, edit @tree)
   }
 
   @tree.add(point, 1)
@@ -159,7 +136,7 @@ pub fn Demand.close(edit self, id: RequestId) {
   point = @requests.map.get(id)?.point() else fail NotOpen {}
   @tree.add(point, -1)
   @requests.remove(id)
-  @freed_id_bytes = Size.of(@freed_id_bytes + id.size) else panic("those ids were all in memory")
+  @room.vacate(id)
   @open_requests = proof_only(@open_requests.without(id))
 }
 

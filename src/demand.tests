@@ -1,3 +1,5 @@
+import ./grid { max_level }
+
 test "a full broker refuses a new request, but still moves and closes those that it has" {
   here = Point { x: 1, y: 2 }
   var demand = Demand()

@@ -3,10 +3,10 @@ import tasks
 import server/auth_throttle
 import server/config
 import server/listener
-import ./crowding
-import ./demand { Demand, RequestId }
+import ./memory/crowding
+import ./demand { Demand }
 import ./grid { Coordinate, Point }
-import ./request { Listing, Owner }
+import ./request { Listing, Owner, RequestId }
 import ./resync
 import ./sign_ins { Presence, SignIn, SignIns }
 import ./store { Shared }

@@ -5,7 +5,7 @@ import ./allowance { Allowance }
 import ./backlog { Backlog }
 import ./batch { Batch, Heading }
 import ./cover { Limit, max_limit }
-import ./crowding { Seat }
+import ./memory/crowding { Seat }
 import ./grid { View, map_size }
 import ./layout { Largest, Picture }
 import ./quadtree

@@ -10,7 +10,7 @@ import tasks
 import server/config
 import server/listener
 import ./allowance { Allowances }
-import ./crowding { Seats }
+import ./memory/crowding { Seats }
 import ./dispatch
 import ./dispatch_tokens
 import ./driver

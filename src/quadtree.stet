@@ -33,10 +33,6 @@ pub fn Quadtree.count(self, cell: Cell) -> Int { @tallies.map.get(cell)?.count e
 
 pub fn Quadtree.version(self, cell: Cell) -> Int? { @tallies.map.get(cell)?.version }
 
-// The room that's kept at each new peak. Riders who share their cells free no rows when they leave,
-// and the next ones may be anywhere. It starts at a power of two, as `Rows` needs.
-pub fn Quadtree.spare_rows(self) -> rows.Count { @tallies.map.size / 256 + 512 }
-
 pub fn Quadtree.reserve(edit self, more: rows.Count) { @tallies.reserve(more) }
 
 // A cell that's touched gets a version that was never used before, unless it's left empty.

@@ -1,6 +1,8 @@
 // What's kept of an open request.
 import ./grid { Point, map_size }
 
+pub type RequestId = Text where 1 <= it.size <= 64
+
 // A name's position in DISPATCH_TOKENS, which as an environment variable has no room for more.
 pub type Owner = Int where 0 <= it < 1 << 15
 

@@ -1,8 +1,8 @@
 // The one Demand that connections share. It isn't in a `shared_state`, whose tables never shrink,
 // and which refuses to reuse their room once memory is short.
-import ./demand { Demand, Full, NotOpen, RequestId }
+import ./demand { Demand, Full, NotOpen }
 import ./grid { Point }
-import ./request { Listing, Owner }
+import ./request { Listing, Owner, RequestId }
 
 must only panic explicitly  // A panic in a change would end the process.
 

@@ -3,8 +3,9 @@
 import net
 import runtime
 import tasks
-import ./allowance { small_limit }
-import ./backlog
+import ../allowance { small_limit }
+import ../backlog
+import ./marks
 
 // A driver with a small limit only gets this far behind by sending lines faster than they read.
 const far_behind_bytes = 64 << 10
@@ -79,12 +80,15 @@ fn Group.has(self, driver: Seated, unread_bytes: Int, now: MonotonicTime) -> Boo
   }
 }
 
-// The first group leaves room for a table's next step. The others only go near seven eighths of the
-// limit, since the runtime stops a task that reads pipelined lines within a megabyte of that.
 fn Group.must_go(self) -> Bool {
   limit = runtime.read(:memory_limit) else return false
   used = runtime.read(:memory) else return false
-  used > if self is :large_and_behind { limit / 100 * 80 } else { limit / 100 * 86 - (1 << 20) }
+  used
+    > if self is :large_and_behind {
+      limit / 100 * marks.drop_stalled_percent
+    } else {
+      limit / 100 * marks.drop_others_percent - marks.drop_others_margin
+    }
 }
 
 // Returns once the driver's memory has been freed, so that no more are dropped than need be.
