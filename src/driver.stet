@@ -1,13 +1,13 @@
 // A connection from a driver, who subscribes to one view at a time.
 import tasks
 import server/listener
-import ./allowance { Allowance }
 import ./backlog { Backlog }
 import ./batch { Batch, Heading }
 import ./cover { Limit, max_limit }
-import ./memory/crowding { Seat }
 import ./grid { View, map_size }
 import ./layout { Largest, Picture }
+import ./memory/crowding
+import ./memory/seats { Seat }
 import ./quadtree
 import ./reporter { Reporter }
 import ./sign_ins
@@ -25,7 +25,7 @@ pub const options: listener.Options = listener.Options {
   read_timeout: 60s,
   shutdown_timeout: 4s,
   files_per_connection: 0,
-  memory_per_connection: allowance.bytes_per_cell * max_limit,
+  memory_per_connection: seats.bytes_per_cell * max_limit,
   limits: tasks.Limits { cpu: :per_slice(10s), memory: 16 << 20 },
 }
 
@@ -244,7 +244,7 @@ pub fn handle_connection(edit connection: listener.Connection) {
   claim before listener.Connection.read_line {
     if last parse_command returned some(command) {
       match command {
-        :subscribe(asked) => if last Allowance.try_cover(_, asked.limit) returned false {
+        :subscribe(asked) => if last Seat.try_cover(_, asked.limit) returned false {
           last refuse_view(_, asked.id, "full") returned _
         } else {
           last Batch.send(sent) returned _ and sent.next.subscription == asked
@@ -286,11 +286,10 @@ pub fn handle_connection(edit connection: listener.Connection) {
   }
 
   crowding.relieve()
-  seat = Seat(connection.socket)
-  var feed: Feed? = none, room = Allowance(), reporter = Reporter()
+  var seat = Seat(connection.socket), feed: Feed? = none, reporter = Reporter()
   loop {
     invariant if feed is some(current) {
-      was_last_sent(current.shown) and room.cells == current.shown.subscription.limit
+      was_last_sent(current.shown) and seat.cells == current.shown.subscription.limit
     } else {
       Batch.send never called
     }
@@ -300,17 +299,15 @@ pub fn handle_connection(edit connection: listener.Connection) {
     line = connection.read_line(wire.max_line_size)
     match parse_command(line) else return refuse_line(edit connection) {
       :subscribe(subscription) => {
-        if not room.try_cover(subscription.limit) {
+        if not seat.try_cover(subscription.limit) {
           refuse_view(edit connection, subscription.id, "full")
           continue
         }
 
-        seat.set_cells(room.cells)
         held = feed.take()?.shown.picture else Picture()
         feed = confirm(edit connection, subscription, held)
-        room.trim_to(subscription.limit)   // Until now, the batch may have held the old cells.
+        seat.trim_to(subscription.limit)   // Until now, the batch may have held the old cells.
         connection.idle_timeout = forever  // A driver may only listen from now on.
-        seat.set_cells(room.cells)
       }
       :bad_view(id) => refuse_view(edit connection, id, "bad-view")
       :bad_limit(id) => refuse_view(edit connection, id, "bad-limit")

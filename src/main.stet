@@ -9,11 +9,10 @@ import net
 import tasks
 import server/config
 import server/listener
-import ./allowance { Allowances }
-import ./memory/crowding { Seats }
 import ./dispatch
 import ./dispatch_tokens
 import ./driver
+import ./memory/seats { Seats }
 import ./sign_ins { SignIns }
 import ./store { Shared }
 import ./turns { Turns }
@@ -61,8 +60,7 @@ fn main() {
   with Shared = store.new(),
       SignIns = sign_ins.new(tokens.names()),
       Turns = turns.new(),
-      Seats = crowding.new(),
-      Allowances = allowance.new() {
+      Seats = seats.new() {
     _ = tasks.all(
       () => serve_drivers(options.drivers),
       () => serve_dispatch(options.dispatch, tokens),

@@ -3,9 +3,9 @@
 import net
 import runtime
 import tasks
-import ../allowance { small_limit }
 import ../backlog
 import ./marks
+import ./seats { Seated, Seats, seat_left }
 
 // A driver with a small limit only gets this far behind by sending lines faster than they read.
 const far_behind_bytes = 64 << 10
@@ -13,68 +13,18 @@ const far_behind_bytes = 64 << 10
 // The runtime takes a few seconds to take back what a task has freed.
 const release_time = 10s
 
-const seat_left = tasks.Notify.new()
-
-pub shared port Seats = Roster { set, leave, has, size, get, is_check_due }
-
-pub data Seated {
-  socket: net.ConnId,
-  is_large: Bool = false,  // Their allowance is past `small_limit`.
-  last_large: MonotonicTime = MonotonicTime.distant_past(),
-}
-
-pub type Roster { drivers: Map<net.ConnKey, Seated> = Map(), used_at_check: Int = 0 }
-
-pub fn new() -> Roster { Roster {} }
-
-fn Roster.set(edit self, socket: net.ConnId, cells: Int, now: MonotonicTime) {
-  edit driver = @drivers.get_or_insert(socket.key(), Seated { socket })
-  if driver.is_large { driver.last_large = now }
-  driver.is_large = cells > small_limit
-}
-
-fn Roster.leave(edit self, socket: net.ConnId) {
-  @drivers.swap_remove(socket.key())
-  seat_left.wake_all()
-}
-
-fn Roster.has(self, socket: net.ConnId) -> Bool { @drivers.has(socket.key()) }
-
-fn Roster.size(self) -> Size { @drivers.size }
-
-fn Roster.get(self, at: Size) -> Seated? {
-  if at < @drivers.size { @drivers.value_at(at) } else { none }
-}
-
-// A check asks the system about every driver, so it isn't repeated while memory stays the same.
-fn Roster.is_check_due(edit self, used: Int) -> Bool {
-  is_due = (used - @used_at_check).abs() >= 64 << 10
-  if is_due { @used_at_check = used }
-  is_due
-}
-
-// Keeps a driver on the roster until their connection ends.
-pub unique type Seat { socket: net.ConnId } cleanup Seats.leave(socket)
-
-pub fn Seat.new(socket: net.ConnId) -> Seat {
-  Seats.set(socket, 0, Clock.monotonic())
-  Seat { socket }
-}
-
-pub fn Seat.set_cells(self, cells: Int) { Seats.set(@socket, cells, Clock.monotonic()) }
-
 // Who may be dropped, in the order that they go.
 type Group = large_and_behind | large | far_behind | lately_large
 
 fn Group.has(self, driver: Seated, unread_bytes: Int, now: MonotonicTime) -> Bool {
   // A driver who keeps up, and hasn't had a large limit lately, is in no group.
   claim if result {
-    driver.is_large or now - driver.last_large < 10s or unread_bytes > 65_536
+    driver.cells > 64 or now - driver.last_large < 10s or unread_bytes > 65_536
   }
 
   match self {
-    :large_and_behind => driver.is_large and unread_bytes > backlog.max_bytes
-    :large => driver.is_large
+    :large_and_behind => driver.is_large() and unread_bytes > backlog.max_bytes
+    :large => driver.is_large()
     :far_behind => unread_bytes > far_behind_bytes
     :lately_large => now - driver.last_large < release_time
   }

@@ -1,5 +1,5 @@
 // The marks at which the broker acts as its memory fills, as percentages of STET_MEMORY. room.stet
-// and allowance.stet compare theirs with long-lived memory, which is mostly the requests.
+// and seats.stet compare theirs with long-lived memory, which is mostly the requests.
 // crowding.stet compares its two with all the memory in use.
 
 // Past this, a request can only take the place of one that has closed, and no driver's limit is
