@@ -9,14 +9,11 @@ import ./feed { Feed, confirm, was_last_sent }
 import ./layout { Picture }
 import ./memory/crowding
 import ./memory/seats { Seat }
-import ./quadtree
 import ./reporter { Reporter }
-import ./sign_ins
 import ./snapshot { Snapshot }
 import ./store { Shared }
+import ./waiting
 import ./wire
-
-const no_news = tasks.Notify.new()  // Nothing wakes this.
 
 pub const options: listener.Options = listener.Options {
   read_timeout: 60s,
@@ -24,39 +21,6 @@ pub const options: listener.Options = listener.Options {
   files_per_connection: 0,
   memory_per_connection: seats.bytes_per_cell * max_limit,
   limits: tasks.Limits { cpu: :per_slice(10s), memory: 16 << 20 },
-}
-
-// How much longer the next update has to wait.
-fn pause_of(feed: Feed?) -> Duration { (feed else return forever).next_update - Clock.monotonic() }
-
-// Waits for input, or until an update may be due, but no longer than `timeout`.
-fn wait_for_news(edit connection: listener.Connection, feed: Feed?, timeout: Duration) {
-  pause = pause_of(feed)
-  _ = if pause <= 0s and feed is some(current) {
-    news = quadtree.news_of(current.shown.area)
-    connection.wait_for_more_input_or(news, timeout, () => current.is_stale())
-  } else {
-    connection.wait_for_more_input_or(no_news, min(pause, timeout), () => false)
-  }
-}
-
-// The same, or until a status may be due.
-fn wait_for_news_or_status(edit connection: listener.Connection, feed: Feed?, reporter: Reporter) {
-  connection.flush()  // A write mustn't be canceled.
-  if reporter.owes_answer {
-    // The next line can't be read yet, so input mustn't end the wait.
-    pause = min(pause_of(feed), reporter.time_left())
-    if tasks.sleep(max(pause, 0s)) is not :woke { fail listener.EndReason.draining }
-    return
-  }
-
-  // The listener takes any cancel for a shutdown.
-  tasks.cancel_on_wake(
-    sign_ins.status_changed,
-    () => wait_for_news(edit connection, feed, reporter.time_left()),
-  ) catch :draining {
-    if listener.is_draining() or tasks.is_canceled() { fail listener.EndReason.draining }
-  }
 }
 
 // It has the view that `earlier` had, and the cells that the driver was last sent.
@@ -87,11 +51,13 @@ fn follow(edit connection: listener.Connection, edit feed: Feed?, edit reporter:
     }
 
     connection.mark_idle()
-    if wire.has_line(connection) and not reporter.owes_answer { return }
-    if reporter.is_on {
-      wait_for_news_or_status(edit connection, feed, reporter)
+    if reporter.owes_answer {
+      // The answer has to follow an update, and the next line has to follow the answer.
+      waiting.for_end_of_pause(edit connection, feed else panic("only a map holds a status back"))
+    } else if wire.has_line(connection) {
+      return
     } else {
-      wait_for_news(edit connection, feed, forever)
+      waiting.for_input_or_news(edit connection, feed, reporter)
     }
   }
 }

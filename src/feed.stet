@@ -1,8 +1,10 @@
 // Works out and sends the batches that keep one driver's map up to date.
+import tasks
 import server/listener
 import ./backlog { Backlog }
 import ./batch { Batch, Heading }
 import ./layout { Picture }
+import ./quadtree
 import ./snapshot { Snapshot, Subscription }
 import ./store
 import ./turns { Line }
@@ -12,19 +14,27 @@ const update_interval = 100ms
 
 // A driver's one subscription, and what they've been sent. Only their own task has it, and it holds
 // no queue. So a driver who falls behind skips ahead, and a new view leaves nothing of the old one.
-pub type Feed { pub readonly shown: Snapshot, pub readonly next_update: MonotonicTime }
+pub type Feed { pub readonly shown: Snapshot, next_update: MonotonicTime }
 
 pub spec fn was_last_sent(snapshot: Snapshot) -> Bool {
   last Batch.send(sent) returned _ and identical(sent.next, snapshot)
 }
 
-pub fn Feed.is_stale(self) -> Bool {
+fn Feed.is_stale(self) -> Bool {
   claim last Snapshot.is_stale(asked) returned answer
     and identical(asked, @shown)
     and result == answer
 
   store.read(demand => @shown.is_stale(demand))
 }
+
+// How much longer the next update has to wait.
+pub fn Feed.pause_left(self) -> Duration { max(@next_update - Clock.monotonic(), 0s) }
+
+pub fn Feed.is_update_due(self) -> Bool { @pause_left() == 0s and @is_stale() }
+
+// Is woken by each event that may call for an update.
+pub fn Feed.news(self) -> tasks.Notify { quadtree.news_of(@shown.area) }
 
 // Waits for a turn. Returns the subscription's snapshot at that time, and the batch that takes a
 // driver there from `held`.
@@ -76,7 +86,7 @@ pub fn Feed.update(edit self, edit connection: listener.Connection, edit unread:
     if Batch.send called { was_last_sent(@shown) } else { identical(@shown, old @shown) }
   }
 
-  if Clock.monotonic() < @next_update or not @is_stale() { return }
+  if not @is_update_due() { return }
   connection.flush()
   if unread.is_short(connection.socket) {
     (next, batch) = catch_up(:updates, :update, @shown.subscription, @shown.picture)

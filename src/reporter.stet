@@ -1,5 +1,6 @@
 // Tells a driver whether the feed is live, once they've asked. It holds no queue, so a driver who
 // falls behind skips to the latest status.
+import tasks
 import server/listener
 import ./backlog { Backlog }
 import ./sign_ins { SignIns, Status }
@@ -69,7 +70,12 @@ pub fn Reporter.report(
   connection.send(if @said_live { "status live\n" } else { "status stale\n" })
 }
 
-// How long until `report` has to be called again, unless `status_changed` is woken first.
+// Is woken when the status may have changed. A driver who hasn't asked has no such news.
+pub fn Reporter.news(self) -> tasks.Notify? {
+  if @is_on { sign_ins.status_changed } else { none }
+}
+
+// How long until `report` has to be called again, unless `news` is woken first.
 pub fn Reporter.time_left(self) -> Duration {
   if not @is_on { return forever }
   now = Clock.monotonic()

@@ -1,20 +1,19 @@
 // Closes the requests that a name has left out of its listing.
-import tasks
 import server/listener
 import ./demand { Demand }
 import ./request { Listing }
 import ./sign_ins { SignIn, SignIns }
 import ./store { Shared }
 import ./turns
+import ./wire
 
 // This many close in a few milliseconds, and their ids fit in what a task may hold when memory is
 // full.
 const slice_size = 256
 
-const no_news = tasks.Notify.new()  // Nothing wakes this.
-
 fn has_hung_up(edit connection: listener.Connection) -> Bool {
-  (connection.wait_for(no_news, 0s, () => false) catch :aborted { return true }) is :peer_closed
+  (connection.wait_for(wire.no_news, 0s, () => false) catch :aborted { return true })
+    is :peer_closed
 }
 
 spec fn found_none(listing: Listing) -> Bool { last Demand.has_unlisted(_, listing) returned false }

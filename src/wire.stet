@@ -1,8 +1,13 @@
 // What the dispatch system's protocol and the drivers' have in common: lines of words.
 import net
+import tasks
 import server/listener
 
 pub const max_line_size = 256
+
+// Each of the listener's waits takes a signal. Nothing wakes this one, so it suits a wait that has
+// none.
+pub const no_news = tasks.Notify.new()
 
 // Whether a whole line has arrived, or too much for one, so that reading it won't wait for the
 // client.
