@@ -24,6 +24,13 @@ pub const options: listener.Options = listener.Options {
 type Event = open(RequestId, Point?) | close(RequestId)
 type Command = event(Event) | sync | commit | ping
 
+// What became of an event.
+table Outcome | reply: Str {
+  applied     | "ok\n"
+  off_the_map | "error off-the-map\n"
+  full        | "error full\n"
+}
+
 // How far a connection has got with a resync. A listing is incomplete once an `open` didn't fit.
 type Stage = no_sync | listing(Listing) | incomplete
 
@@ -55,11 +62,10 @@ spec fn was_applied(event: Event) -> Bool {
   }
 }
 
-// Returns the reply. It mustn't wait, or a later sign-in could be answered before the event is
-// applied.
-fn publish(event: Event, owner: Owner) -> Str {
-  claim (result == "ok\n") == was_applied(event)
-  claim result == "ok\n" or (Shared.open never returned _ and Shared.close never returned _)
+// It mustn't wait, or a later sign-in could be answered before the event is applied.
+fn publish(event: Event, owner: Owner) -> Outcome {
+  claim (result is :applied) == was_applied(event)
+  claim result is :applied or (Shared.open never returned _ and Shared.close never returned _)
 
   // No other request is touched.
   claim before Shared.open(id: id, point: point) { event == :open(id, some(point)) }
@@ -67,26 +73,26 @@ fn publish(event: Event, owner: Owner) -> Str {
   claim before Shared.close(id: id) { event == :close(id) }
   claim never uses Shared.close_unlisted
 
-  // An event is only refused for the reason that the reply gives.
+  // An event is only refused for the reason that the outcome gives.
   claim result
     == if event is :open(_, none) {
-      "error off-the-map\n"
+      :off_the_map
     } else if Demand.has_memory_for returned false or Shared.open failed _ {
-      "error full\n"
+      :full
     } else {
-      "ok\n"
+      :applied
     }
 
   match event {
-    :open(_, none) => return "error off-the-map\n"
+    :open(_, none) => return :off_the_map
     :open(id, some(point)) => {
-      if not store.read(demand => demand.has_memory_for(id)) { return "error full\n" }
-      Shared.open(id, point, owner) catch demand.Full(_) { return "error full\n" }
+      if not store.read(demand => demand.has_memory_for(id)) { return :full }
+      Shared.open(id, point, owner) catch demand.Full(_) { return :full }
     }
     :close(id) => Shared.close(id) catch demand.NotOpen(_) {}  // It may have been sent twice.
   }
 
-  "ok\n"
+  :applied
 }
 
 // Carries out a command, and returns the reply, or none if a later sign-in stopped it.
@@ -96,15 +102,25 @@ fn answer(
   edit stage: Stage,
   command: Command,
 ) -> Text? {
+  // An event's reply says what became of it, in README.md's words.
+  claim if succeeds and command is :event(event) {
+    last publish(event) returned outcome
+      and result == match outcome {
+        :applied => "ok\n"
+        :off_the_map => "error off-the-map\n"
+        :full => "error full\n"
+      }
+  }
+
   match command {
     :event(event) => {
-      reply = publish(event, sign_in.owner)
-      if reply == "error full\n" {
+      outcome = publish(event, sign_in.owner)
+      if outcome is :full {
         if stage is :listing(_) { stage = :incomplete }
         sign_ins.record(sign_in, :refused_as_full)
       }
 
-      reply
+      outcome.reply
     }
     :sync => {
       stage = :listing(store.read(demand => demand.begin_listing(sign_in.owner)))
@@ -191,7 +207,7 @@ pub fn handle_connection(edit connection: listener.Connection, tokens: config.To
       and listing.owner == sign_in.owner
       and last Demand.begin_listing returned listing
       and last parse_command returned some(:commit)
-      and after publish returned "error full\n" { Demand.begin_listing called }
+      and after publish returned :full { Demand.begin_listing called }
   }
 
   // A connection is only told that it's been replaced if it has.
@@ -206,7 +222,7 @@ pub fn handle_connection(edit connection: listener.Connection, tokens: config.To
   claim before publish(event) { last parse_command returned some(:event(event)) }
   claim before listener.Connection.send(_, reply) {
     if reply == "ok\n" {
-      last parse_command returned some(:event(event)) and last publish(event) returned "ok\n"
+      last parse_command returned some(:event(event)) and last publish(event) returned :applied
     }
   }
 
@@ -233,7 +249,7 @@ pub fn handle_connection(edit connection: listener.Connection, tokens: config.To
     invariant if stage is :listing(listing) {
       listing.owner == sign_in.owner
         and last Demand.begin_listing returned listing
-        and after publish returned "error full\n" { Demand.begin_listing called }
+        and after publish returned :full { Demand.begin_listing called }
     }
 
     line = connection.read_line(wire.max_line_size)
