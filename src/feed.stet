@@ -7,7 +7,7 @@ import ./layout { Picture }
 import ./quadtree
 import ./snapshot { Snapshot, Subscription }
 import ./store
-import ./turns { Line }
+import ./turns { Queue }
 
 // Events that come closer together than this share an update. A new view doesn't wait for it.
 const update_interval = 100ms
@@ -20,18 +20,18 @@ pub spec fn was_last_sent(snapshot: Snapshot) -> Bool {
   last Batch.send(sent) returned _ and identical(sent.next, snapshot)
 }
 
-fn Feed.is_stale(self) -> Bool {
-  claim last Snapshot.is_stale(asked) returned answer
+fn Feed.needs_update(self) -> Bool {
+  claim last Snapshot.needs_update(asked) returned answer
     and identical(asked, @shown)
     and result == answer
 
-  store.read(demand => @shown.is_stale(demand))
+  store.read(demand => @shown.needs_update(demand))
 }
 
 // How much longer the next update has to wait.
 pub fn Feed.pause_left(self) -> Duration { max(@next_update - Clock.monotonic(), 0s) }
 
-pub fn Feed.is_update_due(self) -> Bool { @pause_left() == 0s and @is_stale() }
+pub fn Feed.is_update_due(self) -> Bool { @pause_left() == 0s and @needs_update() }
 
 // Is woken by each event that may call for an update.
 pub fn Feed.news(self) -> tasks.Notify { quadtree.news_of(@shown.area) }
@@ -39,7 +39,7 @@ pub fn Feed.news(self) -> tasks.Notify { quadtree.news_of(@shown.area) }
 // Waits for a turn. Returns the subscription's snapshot at that time, and the batch that takes a
 // driver there from `held`.
 fn catch_up(
-  line: Line,
+  queue: Queue,
   heading: Heading,
   subscription: Subscription,
   held: Picture,
@@ -55,7 +55,7 @@ fn catch_up(
   // A turn never waits on a socket, so a slow driver can't hold up the others.
   claim never uses network
 
-  turns.wait_for(line, () => {
+  turns.wait_for(queue, () => {
     next = store.read(demand => Snapshot(demand, subscription))
     batch = Batch(heading, held, next)
     (next, batch)

@@ -9,8 +9,8 @@ const signed_in = tasks.Notify.new()
 // Is woken when the feed may have turned live or stale, except by a name's falling silent.
 pub const status_changed = tasks.Notify.new()
 
-// This isn't in the shared state, which refuses most changes when memory is low. The dispatch
-// system has to be able to sign in then, to close requests.
+// None of these asks whether there's memory, since the dispatch system has to be able to sign in
+// when it's short, to close requests.
 pub shared port SignIns = Register { add, is_latest, record, status }
 
 // The `number`th sign-in under a name.

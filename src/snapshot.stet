@@ -45,7 +45,7 @@ pub fn Snapshot.new(demand: Demand, subscription: Subscription) -> Snapshot {
   }
 }
 
-pub fn Snapshot.is_stale(self, demand: Demand) -> Bool {
+pub fn Snapshot.needs_update(self, demand: Demand) -> Bool {
   // A driver is never left with a wrong count, however many events there have been since.
   claim if demand.follows(@source) and not result {
     has_counts_of(@picture, demand) and agree_inside(@source, demand, @area)
@@ -64,5 +64,5 @@ pub fn Snapshot.is_behind(self, demand: Demand, version: Int) -> Bool {
     @source.last_version() >= version or has_counts_of(@picture, demand)
   }
 
-  @taken_at < version and @is_stale(demand)
+  @taken_at < version and @needs_update(demand)
 }

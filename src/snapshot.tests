@@ -12,7 +12,7 @@ fn apply(edit demand: Demand, event: Event) {
   }
 }
 
-test "a snapshot that isn't stale has the cells that would be chosen now" (
+test "a snapshot that needs no update has the cells that would be chosen now" (
   before: List<Event>,
   after: List<Event>,
   left: Near,
@@ -26,19 +26,19 @@ test "a snapshot that isn't stale has the cells that would be chosen now" (
   snapshot = Snapshot(demand, Subscription { id: 1, view, limit, largest })
   for event in after {
     apply(edit demand, event)
-    expect snapshot.is_stale(demand)
+    expect snapshot.needs_update(demand)
       or snapshot.picture == layout.picture_of(demand, view, limit, largest)
   }
 }
 
-test "a move inside the area makes a snapshot stale, and events outside it don't" {
+test "a move inside the area calls for an update, and events outside it don't" {
   var demand = Demand()
   apply(edit demand, :open(:ann, 0, 0))
   view = View { left: 0, top: 0, right: 4, bottom: 4 }
   snapshot = Snapshot(demand, Subscription { id: 1, view, limit: 4 })
   apply(edit demand, :open(:bo, 4, 0))
-  expect not snapshot.is_stale(demand)
+  expect not snapshot.needs_update(demand)
 
   apply(edit demand, :open(:ann, 3, 3))
-  expect snapshot.is_stale(demand)
+  expect snapshot.needs_update(demand)
 }

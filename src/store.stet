@@ -1,5 +1,5 @@
-// The one Demand that connections share. It isn't in a `shared_state`, whose tables never shrink,
-// and which refuses to reuse their room once memory is short.
+// The one Demand that connections share. Don't move it to the `shared_state` library, whose tables
+// never shrink, and which refuses to reuse their room once memory is short.
 import ./demand { Demand, Full, NotOpen }
 import ./grid { Point }
 import ./request { Listing, Owner, RequestId }

@@ -16,13 +16,13 @@ type Crowd = List<Micros> where 2 <= it.size <= 5
 
 const total_micros = 300_000
 
-// Each driver asks for one turn after another. Returns how long the line's turns took in all.
-fn time_spent_in(line: Line, costs: Crowd) -> Int {
+// Each driver asks for one turn after another. Returns how long the queue's turns took in all.
+fn time_spent_in(queue: Queue, costs: Crowd) -> Int {
   tasks
     .map(costs, cost => {
       var spent = 0
       while Clock.micros < total_micros {
-        wait_for(line, () => { Clock.micros += cost })
+        wait_for(queue, () => { Clock.micros += cost })
         spent += cost
       }
 
@@ -31,7 +31,7 @@ fn time_spent_in(line: Line, costs: Crowd) -> Int {
     .sum()
 }
 
-test "two busy lines each get about half of the time, whatever their turns cost" (
+test "two busy queues each get about half of the time, whatever their turns cost" (
   panning: Crowd,
   listening: Crowd,
 ) {
